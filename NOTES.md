@@ -1,0 +1,20 @@
+# Notes
+
+## Open questions about the spec
+- **Can a skip be lost?** The spec only says that abandoned stretches are "reported as skips". A
+  receiver that misses a skip would wait at the gap for ever, so a skip is treated like any other
+  piece: it's offered again if it's reported lost, until it's confirmed. That adds two states,
+  `abandoned` and `skip_in_flight`, to the spec's four.
+- **What if a confirmation covers offsets that were never offered?** Believing it would free items
+  that nobody has received, so the whole report is refused, and nothing changes.
+- **What does the size limit measure?** It counts items, which are bytes in a byte stream. Items
+  have no sizes of their own.
+
+## Rules that must always hold
+1. Every offset that I've appended is in exactly one state.
+2. Once an offset is confirmed, it's never offered again, even after a late loss report.
+3. A piece carries the items that I appended at its offsets, however often it's resent.
+4. Nothing is freed until it's confirmed or abandoned.
+5. Lost material is offered before new material, and no piece has more items than my limit.
+6. The stream never stalls: whatever is unsent, lost or abandoned gets offered.
+7. Items that I've abandoned are never offered again. Only their skip is.
