@@ -11,30 +11,55 @@ import ./private/storage { Storage }
 pub type State =
   | unsent     // It has never been offered.
   | in_flight  // It has been offered, and there's no news of it.
+  | lost       // It was reported lost, and is waiting to be offered again.
+  | confirmed  // The receiver has it. This is final.
 
 // What to transmit for the offsets start..end, of which there's at least one. It has its own copy
 // of the items, so it can be queued or kept while the buffer changes.
 pub data Piece<Item: Owned + Copy> { start: Int, end: Int, items: List<Item> }
 
-// There's a set for each state, so a report only visits the ranges that it changes.
-pub type SendBuffer<Item: Owned + Copy> {
-  storage: Storage<Item>,
-  unsent: RangeSet,
-  in_flight: RangeSet,
+// Why a range was refused. Ranges often come from the other end of the link, so a bad one is a
+// failure and not a panic, and it changes nothing.
+pub type BadRange = backward | outside_stream | not_sent
+
+BadRange is Shown {
+  fn text(self) -> Text {
+    match self {
+      :backward => "the range ends before it starts"
+      :outside_stream => "the range is outside the stream"
+      :not_sent => "the range has offsets that were never sent"
+    }
+  }
 }
 
-pub fn SendBuffer.new() -> SendBuffer<Item> {
-  SendBuffer { storage: Storage.new(), unsent: RangeSet.new(), in_flight: RangeSet.new() }
+// There's a set for each state, so a report only visits the ranges that it changes. Confirmed
+// offsets are those that are in none of them, and take no room.
+pub type SendBuffer<Item: Owned + Copy> {
+  storage: Storage<Item>,
+  // Every offset below this has been offered at least once, and no other has.
+  pub readonly sent: Int = 0,
+  unsent: RangeSet = RangeSet.new(),
+  in_flight: RangeSet = RangeSet.new(),
+  lost: RangeSet = RangeSet.new(),
 }
+
+pub fn SendBuffer.new() -> SendBuffer<Item> { SendBuffer { storage: Storage.new() } }
 
 // The offset that the next item will get, which is also how many have been appended.
 pub fn SendBuffer.end(self) -> Int { @storage.end() }
 
 // Returns none for an offset that's outside the stream.
 pub fn SendBuffer.state(self, offset: Int) -> State? {
+  if offset < 0 or offset >= @end() { return none }
   if @unsent.has(offset) { return :unsent }
   if @in_flight.has(offset) { return :in_flight }
-  none
+  if @lost.has(offset) { return :lost }
+  :confirmed
+}
+
+// Whether the receiver has confirmed everything that's been appended.
+pub fn SendBuffer.is_all_confirmed(self) -> Bool {
+  @sent == @end() and @in_flight.is_empty() and @lost.is_empty()
 }
 
 // Copies items to the end of the stream.
@@ -44,14 +69,41 @@ pub fn SendBuffer.append(edit self, items: [Item]) {
   @unsent.add(start, @end())
 }
 
-// Returns the piece to transmit now, with at most `limit` items, and counts it as in flight.
-// Returns none if nothing is waiting, or if the limit is 0.
+// Returns the piece to transmit now, with at most `limit` items, and counts it as in flight. Lost
+// offsets come before unsent ones, and lower ones first. Returns none if nothing is waiting, or if
+// the limit is 0.
 pub fn SendBuffer.next(edit self, limit: Size) -> Piece<Item>? {
-  waiting = try @unsent.first()
+  edit source = if @lost.is_empty() { @unsent } else { @lost }
+  waiting = try source.first()
   if limit == 0 { return none }
 
   start = waiting.start
   end = start + min(limit, waiting.end - start)
-  @unsent.move_to(edit @in_flight, start, end)
+  source.move_to(edit @in_flight, start, end)
+  @sent = max(@sent, end)
   Piece { start, end, items: @storage.slice(start, end) }
+}
+
+// Records that the receiver has start..end, even if it had been reported lost. The range needn't
+// match any piece, and may overlap earlier reports.
+pub fn SendBuffer.confirm(edit self, start: Int, end: Int) fails BadRange {
+  @check_range(start, end)
+
+  // Believing this would drop items that nobody has received.
+  if start < end and end > @sent { fail :not_sent }
+
+  @in_flight.remove(start, end)
+  @lost.remove(start, end)
+}
+
+// Records that whatever is in flight in start..end has to be offered again. The range's other
+// offsets stay as they are, so a late report does no harm.
+pub fn SendBuffer.mark_lost(edit self, start: Int, end: Int) fails BadRange {
+  @check_range(start, end)
+  @in_flight.move_to(edit @lost, start, end)
+}
+
+fn SendBuffer.check_range(self, start: Int, end: Int) fails BadRange {
+  if start > end { fail :backward }
+  if start < 0 or end > @end() { fail :outside_stream }
 }

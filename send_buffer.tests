@@ -4,6 +4,13 @@ fn holding(text: Str) -> SendBuffer<u8> {
   buffer
 }
 
+// Returns a buffer that has sent all of the text, and heard nothing back.
+fn having_sent(text: Str) -> SendBuffer<u8> {
+  var buffer = holding(text)
+  _ = buffer.next(text.size)
+  buffer
+}
+
 // Takes every piece that's waiting, and lists them as in "0:abc 3:de".
 fn drain(edit buffer: SendBuffer<u8>, limit: Size) -> Text {
   var pieces = List<Text>()
@@ -45,4 +52,44 @@ test "items can be of any type" {
   buffer.append(["one", "two", "three"])
   piece = try buffer.next(2)
   expect piece.items == ["one", "two"]
+}
+
+test "lost items are offered before new ones, lowest first" {
+  var buffer = having_sent("abcdef")
+  buffer.append("gh")
+  buffer.mark_lost(4, 6)
+  buffer.mark_lost(0, 3)
+  expect drain(edit buffer, 2) == "0:ab 2:c 4:ef 6:gh"
+}
+
+test "neighboring losses are resent as one piece" {
+  var buffer = holding("abcdef")
+  expect drain(edit buffer, 2) == "0:ab 2:cd 4:ef"
+  buffer.mark_lost(4, 6)
+  buffer.mark_lost(0, 2)
+  buffer.mark_lost(1, 4)
+  expect drain(edit buffer, 10) == "0:abcdef"
+}
+
+test "confirmed items aren't resent, whichever report comes first" {
+  var buffer = having_sent("abcdef")
+  buffer.confirm(1, 2)
+  buffer.mark_lost(0, 6)
+  buffer.confirm(3, 5)
+  expect drain(edit buffer, 10) == "0:a 2:c 5:f"
+  expect not buffer.is_all_confirmed()
+  buffer.confirm(0, 6)
+  buffer.mark_lost(0, 6)
+  expect buffer.next(10) is none and buffer.is_all_confirmed()
+}
+
+test "a bad range is refused, and changes nothing" {
+  var buffer = having_sent("ab")
+  buffer.append("cd")
+  expect buffer.confirm(0, 3) fails :not_sent
+  expect buffer.confirm(2, 1) fails :backward
+  expect buffer.confirm(-1, 1) fails :outside_stream
+  expect buffer.mark_lost(0, 5) fails :outside_stream
+  expect buffer.mark_lost(Int.min_value(), Int.max_value()) fails :outside_stream
+  expect buffer.state(0) == :in_flight and drain(edit buffer, 10) == "2:cd"
 }

@@ -12,6 +12,8 @@ pub type RangeSet { start_by_end: SortedMap<Int, Int> }
 
 pub fn RangeSet.new() -> RangeSet { RangeSet { start_by_end: SortedMap.new() } }
 
+pub fn RangeSet.is_empty(self) -> Bool { @start_by_end.is_empty() }
+
 pub fn RangeSet.has(self, offset: Int) -> Bool {
   entry = @start_by_end.iter().greater_than(offset).next() else return false
   entry.value <= offset

@@ -1,0 +1,104 @@
+// Compares the package with a model that keeps a state for each offset, and never frees anything.
+import random
+import send_buffer { BadRange, Piece, SendBuffer, State }
+
+type Model { items: List<Int> = [], states: List<State> = [], offered: Set<Int> = Set() }
+
+fn Model.append(edit self, items: [Int]) {
+  @items.extend(items)
+  @states.grow_by(items.size, :unsent)
+}
+
+fn Model.next(edit self, limit: Size) -> Piece<Int>? {
+  start = try (@states.find(:lost) else @states.find(:unsent))
+  state = @states[start]
+  var end = start
+  while @states.get(end) == state and end - start < limit {
+    @states[end] = :in_flight
+    @offered.add(end)
+    end += 1
+  }
+
+  if end == start { return none }
+  Piece { start, end, items: @items[start..end] }
+}
+
+type Report = confirm | lose
+
+table after(report: Report, state: State) -> State? {
+  :confirm | _          => :confirmed
+  :lose    | :in_flight => :lost
+  :lose    | _          => none
+}
+
+// Returns why the report is refused, if it is.
+fn Model.report(edit self, report: Report, start: Int, end: Int) -> BadRange? {
+  if end < start { return :backward }
+  if start < 0 or end > @items.size { return :outside_stream }
+  for at in start..end {
+    if report == :confirm and not @offered.has(at) { return :not_sent }
+  }
+
+  for at in start..end {
+    if after(report, @states[at]) is some(state) { @states[at] = state }
+  }
+
+  none
+}
+
+fn refusal(edit buffer: SendBuffer<Int>, report: Report, start: Int, end: Int) -> BadRange? {
+  match report {
+    :confirm => buffer.confirm(start, end) catch reason { return reason }
+    :lose => buffer.mark_lost(start, end) catch reason { return reason }
+  }
+
+  none
+}
+
+type Count = Int where 0 <= it <= 12
+
+// A report gives how far before the stream's end it starts, and its length. That keeps reports
+// where the action is as the stream grows. Some are backward, or outside the stream.
+type Distance = Int where -1 <= it <= 40
+type Step = append(Count) | next(Count) | report(Report, Distance, Distance)
+
+fn compare(steps: [Step]) {
+  var buffer = SendBuffer<Int>.new(), model = Model {}
+  for step in steps {
+    match step {
+      :append(count) => {
+        items = List.filled_by(count, i => 1000 + model.items.size + i)
+        buffer.append(items)
+        model.append(items)
+      }
+      :next(limit) => expect buffer.next(limit) == model.next(limit)
+      :report(report, distance, length) => {
+        start = model.items.size - distance
+        end = start + length
+        expect refusal(edit buffer, report, start, end) == model.report(report, start, end)
+      }
+    }
+
+    for at in -1..=model.states.size { expect buffer.state(at) == model.states.get(at) }
+    expect buffer.end() == model.items.size and buffer.sent == model.offered.size
+    expect buffer.is_all_confirmed() == model.states.all(state => state == :confirmed)
+  }
+}
+
+test "it agrees with the model on any steps" (steps: List<Step>) { compare(steps) }
+
+// Generated lists are short, and many of their reports are refused. These runs are long, and their
+// reports are mostly small and valid, which breaks the stream into many ranges.
+test "it agrees with the model on long runs" {
+  var rng = random.new(each(0..20))
+  compare(List.filled_by(300, _ => random_step(edit rng)))
+}
+
+fn random_step(edit rng: random.Rng) -> Step {
+  match rng.below(10) {
+    0 => :append(rng.below(13))
+    1..=4 => :next(rng.below(6))
+    5..=6 => :report(:confirm, rng.below(41), rng.below(9))
+    else => :report(:lose, rng.below(41), rng.below(9))
+  }
+}
