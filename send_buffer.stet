@@ -48,6 +48,13 @@ pub fn SendBuffer.new() -> SendBuffer<Item> { SendBuffer { storage: Storage.new(
 // The offset that the next item will get, which is also how many have been appended.
 pub fn SendBuffer.end(self) -> Int { @storage.end() }
 
+// The lowest offset whose item may still have to be transmitted, or `end()` if there's none. The
+// items before it have been released.
+pub fn SendBuffer.front(self) -> Int {
+  end = @end()
+  min(@unsent.lowest() else end, min(@in_flight.lowest() else end, @lost.lowest() else end))
+}
+
 // Returns none for an offset that's outside the stream.
 pub fn SendBuffer.state(self, offset: Int) -> State? {
   if offset < 0 or offset >= @end() { return none }
@@ -94,6 +101,7 @@ pub fn SendBuffer.confirm(edit self, start: Int, end: Int) fails BadRange {
 
   @in_flight.remove(start, end)
   @lost.remove(start, end)
+  @storage.release_before(@front())
 }
 
 // Records that whatever is in flight in start..end has to be offered again. The range's other

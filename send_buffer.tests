@@ -93,3 +93,24 @@ test "a bad range is refused, and changes nothing" {
   expect buffer.mark_lost(Int.min_value(), Int.max_value()) fails :outside_stream
   expect buffer.state(0) == :in_flight and drain(edit buffer, 10) == "2:cd"
 }
+
+test "one unconfirmed item holds the front, and can still be resent" {
+  var buffer = having_sent("abcdefgh")
+  buffer.confirm(6, 8)
+  buffer.confirm(0, 5)
+  expect buffer.front() == 5 and buffer.storage.start == 5
+  buffer.mark_lost(0, 8)
+  expect drain(edit buffer, 10) == "5:f"
+  buffer.confirm(5, 6)
+  expect buffer.front() == 8 and buffer.storage.start == 8
+}
+
+test "a steady stream takes at most twice the room of what's unconfirmed" {
+  var buffer = having_sent("0123456789")
+  for offset in 0..1000 {
+    buffer.append("x")
+    _ = buffer.next(1)
+    buffer.confirm(offset, offset + 1)
+    expect buffer.end() - buffer.storage.start <= 20
+  }
+}

@@ -19,6 +19,8 @@ pub fn RangeSet.has(self, offset: Int) -> Bool {
   entry.value <= offset
 }
 
+pub fn RangeSet.lowest(self) -> Int? { @first()?.start }
+
 // Returns the lowest range.
 pub fn RangeSet.first(self) -> Range? {
   entry = try @start_by_end.first()

@@ -23,6 +23,8 @@ fn Model.next(edit self, limit: Size) -> Piece<Int>? {
   Piece { start, end, items: @items[start..end] }
 }
 
+fn needs_item(state: State) -> Bool { state != :confirmed }
+
 type Report = confirm | lose
 
 table after(report: Report, state: State) -> State? {
@@ -81,6 +83,7 @@ fn compare(steps: [Step]) {
 
     for at in -1..=model.states.size { expect buffer.state(at) == model.states.get(at) }
     expect buffer.end() == model.items.size and buffer.sent == model.offered.size
+    expect buffer.front() == (model.states.find_where(needs_item) else model.items.size)
     expect buffer.is_all_confirmed() == model.states.all(state => state == :confirmed)
   }
 }
