@@ -9,14 +9,20 @@ import ./private/range_set { RangeSet }
 import ./private/storage { Storage }
 
 pub type State =
-  | unsent     // It has never been offered.
-  | in_flight  // It has been offered, and there's no news of it.
-  | lost       // It was reported lost, and is waiting to be offered again.
-  | confirmed  // The receiver has it. This is final.
+  | unsent          // It has never been offered.
+  | in_flight       // It has been offered, and there's no news of it.
+  | lost            // It was reported lost, and is waiting to be offered again.
+  | abandoned       // Its item was given up, and a skip is waiting to be offered.
+  | skip_in_flight  // Its skip has been offered, and there's no news of it.
+  | confirmed       // The receiver has its item or its skip. This is final.
 
 // What to transmit for the offsets start..end, of which there's at least one. It has its own copy
 // of the items, so it can be queued or kept while the buffer changes.
-pub data Piece<Item: Owned + Copy> { start: Int, end: Int, items: List<Item> }
+pub data Piece<Item: Owned + Copy> { start: Int, end: Int, content: Content<Item> }
+
+// A skip tells the receiver to stop waiting for the piece's offsets. Report it as confirmed or lost
+// like any other piece.
+pub type Content<Item: Owned + Copy> = items(List<Item>) | skip
 
 // Why a range was refused. Ranges often come from the other end of the link, so a bad one is a
 // failure and not a panic, and it changes nothing.
@@ -41,6 +47,8 @@ pub type SendBuffer<Item: Owned + Copy> {
   unsent: RangeSet = RangeSet.new(),
   in_flight: RangeSet = RangeSet.new(),
   lost: RangeSet = RangeSet.new(),
+  abandoned: RangeSet = RangeSet.new(),
+  skip_in_flight: RangeSet = RangeSet.new(),
 }
 
 pub fn SendBuffer.new() -> SendBuffer<Item> { SendBuffer { storage: Storage.new() } }
@@ -61,12 +69,14 @@ pub fn SendBuffer.state(self, offset: Int) -> State? {
   if @unsent.has(offset) { return :unsent }
   if @in_flight.has(offset) { return :in_flight }
   if @lost.has(offset) { return :lost }
+  if @abandoned.has(offset) { return :abandoned }
+  if @skip_in_flight.has(offset) { return :skip_in_flight }
   :confirmed
 }
 
-// Whether the receiver has confirmed everything that's been appended.
+// Whether the receiver has confirmed every offset, by its item or by its skip.
 pub fn SendBuffer.is_all_confirmed(self) -> Bool {
-  @sent == @end() and @in_flight.is_empty() and @lost.is_empty()
+  @front() == @end() and @abandoned.is_empty() and @skip_in_flight.is_empty()
 }
 
 // Copies items to the end of the stream.
@@ -76,11 +86,19 @@ pub fn SendBuffer.append(edit self, items: [Item]) {
   @unsent.add(start, @end())
 }
 
-// Returns the piece to transmit now, with at most `limit` items, and counts it as in flight. Lost
-// offsets come before unsent ones, and lower ones first. Returns none if nothing is waiting, or if
-// the limit is 0.
+// Returns the piece to transmit now, and counts it as in flight. It starts at the lowest offset
+// that's lost, abandoned or unsent, so whatever was lost comes before anything new. It has at most
+// `limit` items, and a skip has none, so it fits any limit.
+//
+// Returns none if nothing is waiting, or if items are next and the limit is 0.
 pub fn SendBuffer.next(edit self, limit: Size) -> Piece<Item>? {
   edit source = if @lost.is_empty() { @unsent } else { @lost }
+  if @abandoned.first() is some(skip) and skip.start < (source.lowest() else @storage.end()) {
+    @abandoned.move_to(edit @skip_in_flight, skip.start, skip.end)
+    @sent = max(@sent, skip.end)
+    return Piece { start: skip.start, end: skip.end, content: :skip }
+  }
+
   waiting = try source.first()
   if limit == 0 { return none }
 
@@ -88,7 +106,7 @@ pub fn SendBuffer.next(edit self, limit: Size) -> Piece<Item>? {
   end = start + min(limit, waiting.end - start)
   source.move_to(edit @in_flight, start, end)
   @sent = max(@sent, end)
-  Piece { start, end, items: @storage.slice(start, end) }
+  Piece { start, end, content: :items(@storage.slice(start, end)) }
 }
 
 // Records that the receiver has start..end, even if it had been reported lost. The range needn't
@@ -101,6 +119,8 @@ pub fn SendBuffer.confirm(edit self, start: Int, end: Int) fails BadRange {
 
   @in_flight.remove(start, end)
   @lost.remove(start, end)
+  @abandoned.remove(start, end)
+  @skip_in_flight.remove(start, end)
   @storage.release_before(@front())
 }
 
@@ -109,6 +129,17 @@ pub fn SendBuffer.confirm(edit self, start: Int, end: Int) fails BadRange {
 pub fn SendBuffer.mark_lost(edit self, start: Int, end: Int) fails BadRange {
   @check_range(start, end)
   @in_flight.move_to(edit @lost, start, end)
+  @skip_in_flight.move_to(edit @abandoned, start, end)
+}
+
+// Gives up the items in start..end, whether or not they've been sent, so that a skip is offered in
+// their place. Offsets that are already confirmed or abandoned stay as they are.
+pub fn SendBuffer.abandon(edit self, start: Int, end: Int) fails BadRange {
+  @check_range(start, end)
+  @unsent.move_to(edit @abandoned, start, end)
+  @in_flight.move_to(edit @abandoned, start, end)
+  @lost.move_to(edit @abandoned, start, end)
+  @storage.release_before(@front())
 }
 
 fn SendBuffer.check_range(self, start: Int, end: Int) fails BadRange {

@@ -11,12 +11,17 @@ fn having_sent(text: Str) -> SendBuffer<u8> {
   buffer
 }
 
-// Takes every piece that's waiting, and lists them as in "0:abc 3:de".
+// Takes every piece that's waiting, and lists them as in "0:abc 3..5:skip 5:fg".
 fn drain(edit buffer: SendBuffer<u8>, limit: Size) -> Text {
   var pieces = List<Text>()
   while buffer.next(limit) is some(piece) {
-    expect piece.items.size == piece.end - piece.start
-    pieces.push("{piece.start}:{piece.items.utf8_lossy()}")
+    match piece.content {
+      :items(items) => {
+        expect items.size == piece.end - piece.start
+        pieces.push("{piece.start}:{items.utf8_lossy()}")
+      }
+      :skip => pieces.push("{piece.start}..{piece.end}:skip")
+    }
   }
 
   pieces.join(" ")
@@ -51,7 +56,7 @@ test "items can be of any type" {
   var buffer = SendBuffer<Text>.new()
   buffer.append(["one", "two", "three"])
   piece = try buffer.next(2)
-  expect piece.items == ["one", "two"]
+  expect piece.content == :items(["one", "two"])
 }
 
 test "lost items are offered before new ones, lowest first" {
@@ -89,6 +94,7 @@ test "a bad range is refused, and changes nothing" {
   expect buffer.confirm(0, 3) fails :not_sent
   expect buffer.confirm(2, 1) fails :backward
   expect buffer.confirm(-1, 1) fails :outside_stream
+  expect buffer.abandon(0, 5) fails :outside_stream
   expect buffer.mark_lost(0, 5) fails :outside_stream
   expect buffer.mark_lost(Int.min_value(), Int.max_value()) fails :outside_stream
   expect buffer.state(0) == :in_flight and drain(edit buffer, 10) == "2:cd"
@@ -113,4 +119,42 @@ test "a steady stream takes at most twice the room of what's unconfirmed" {
     buffer.confirm(offset, offset + 1)
     expect buffer.end() - buffer.storage.start <= 20
   }
+}
+
+test "an unsent stretch is skipped when its turn comes" {
+  var buffer = holding("abcdefgh")
+  buffer.abandon(2, 7)
+  expect buffer.confirm(2, 7) fails :not_sent
+  expect drain(edit buffer, 2) == "0:ab 2..7:skip 7:h"
+}
+
+test "one skip covers offsets in flight, lost and unsent, but not confirmed ones" {
+  var buffer = having_sent("abcdef")
+  buffer.append("gh")
+  buffer.confirm(1, 2)
+  buffer.mark_lost(3, 4)
+  buffer.abandon(0, 7)
+  expect drain(edit buffer, 0) == "0..1:skip 2..7:skip"
+  expect drain(edit buffer, 1) == "7:h"
+}
+
+test "a skip is offered again until it's confirmed, though its items are freed at once" {
+  var buffer = having_sent("abcd")
+  buffer.abandon(0, 4)
+  expect buffer.storage.start == 4
+  expect drain(edit buffer, 10) == "0..4:skip"
+  buffer.abandon(0, 4)
+  expect buffer.next(10) is none and not buffer.is_all_confirmed()
+  buffer.mark_lost(0, 4)
+  expect drain(edit buffer, 10) == "0..4:skip"
+  buffer.confirm(0, 4)
+  buffer.mark_lost(0, 4)
+  expect buffer.next(10) is none and buffer.is_all_confirmed()
+}
+
+test "items that turn out to have arrived need no skip" {
+  var buffer = having_sent("abcd")
+  buffer.abandon(0, 4)
+  buffer.confirm(0, 3)
+  expect drain(edit buffer, 10) == "3..4:skip"
 }

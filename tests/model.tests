@@ -9,28 +9,45 @@ fn Model.append(edit self, items: [Int]) {
   @states.grow_by(items.size, :unsent)
 }
 
+// What has been offered before goes first, and then the rest of the stream in order.
+fn Model.most_urgent(self) -> Int? {
+  for at, state in @states {
+    if @offered.has(at) and state is :lost | :abandoned { return at }
+  }
+
+  for at in 0..@states.size {
+    if not @offered.has(at) { return at }
+  }
+
+  none
+}
+
 fn Model.next(edit self, limit: Size) -> Piece<Int>? {
-  start = try (@states.find(:lost) else @states.find(:unsent))
+  start = try @most_urgent()
   state = @states[start]
+  is_skip = state == :abandoned
   var end = start
-  while @states.get(end) == state and end - start < limit {
-    @states[end] = :in_flight
+  while @states.get(end) == state and (is_skip or end - start < limit) {
+    @states[end] = if is_skip { :skip_in_flight } else { :in_flight }
     @offered.add(end)
     end += 1
   }
 
   if end == start { return none }
-  Piece { start, end, items: @items[start..end] }
+  Piece { start, end, content: if is_skip { :skip } else { :items(@items[start..end]) } }
 }
 
-fn needs_item(state: State) -> Bool { state != :confirmed }
+fn needs_item(state: State) -> Bool { state is :unsent | :in_flight | :lost }
 
-type Report = confirm | lose
+type Report = confirm | lose | abandon
 
+// None means that the state doesn't change.
 table after(report: Report, state: State) -> State? {
-  :confirm | _          => :confirmed
-  :lose    | :in_flight => :lost
-  :lose    | _          => none
+  :confirm | _                              => :confirmed
+  :lose    | :in_flight                     => :lost
+  :lose    | :skip_in_flight                => :abandoned
+  :abandon | :unsent or :in_flight or :lost => :abandoned
+  _        | _                              => none
 }
 
 // Returns why the report is refused, if it is.
@@ -52,6 +69,7 @@ fn refusal(edit buffer: SendBuffer<Int>, report: Report, start: Int, end: Int) -
   match report {
     :confirm => buffer.confirm(start, end) catch reason { return reason }
     :lose => buffer.mark_lost(start, end) catch reason { return reason }
+    :abandon => buffer.abandon(start, end) catch reason { return reason }
   }
 
   none
@@ -98,10 +116,11 @@ test "it agrees with the model on long runs" {
 }
 
 fn random_step(edit rng: random.Rng) -> Step {
-  match rng.below(10) {
+  match rng.below(11) {
     0 => :append(rng.below(13))
     1..=4 => :next(rng.below(6))
     5..=6 => :report(:confirm, rng.below(41), rng.below(9))
+    7 => :report(:abandon, rng.below(41), rng.below(5))
     else => :report(:lose, rng.below(41), rng.below(9))
   }
 }
