@@ -1,0 +1,61 @@
+// Looks at the buffer from the receiver's side of a link that drops, repeats and reorders both
+// pieces and confirmations. The sender also has false alarms about losses.
+import random
+import send_buffer { Piece, SendBuffer }
+
+const stream_size = 2000
+
+fn item_at(offset: Int) -> Text { "item {offset}" }
+
+// Takes any one of the things on their way, and sometimes leaves a duplicate or drops it.
+fn arrival<T: Owned + Copy>(edit on_the_way: List<T>, edit rng: random.Rng) -> T? {
+  if on_the_way.is_empty() { return none }
+  arrived = on_the_way.swap_remove(rng.below(on_the_way.size))
+  if rng.below(10) == 0 { on_the_way.push(arrived) }
+  if rng.below(4) == 0 { none } else { arrived }
+}
+
+test "every item arrives unless it was abandoned, and the receiver is left with no gap" {
+  var rng = random.new(each(0..10)), buffer = SendBuffer<Text>.new()
+  var pieces = List<Piece<Text>>(), confirmations = List<(Int, Int)>()
+  var received = Set<Int>(), confirmed = Set<Int>(), abandoned = Set<Int>()
+
+  for tick in 0..20_000 {
+    if buffer.end() == stream_size and buffer.is_all_confirmed() { break }
+    count = min(rng.below(4), stream_size - buffer.end())
+    buffer.append(List.filled_by(count, i => item_at(buffer.end() + i)))
+
+    if buffer.next(rng.below(8)) is some(piece) {
+      for offset in piece.start..piece.end {
+        expect not confirmed.has(offset)
+        expect abandoned.has(offset) == (piece.content == :skip)
+      }
+
+      pieces.push(piece)
+    }
+
+    if arrival(edit pieces, edit rng) is some(piece) {
+      if piece.content is :items(items) {
+        expect items == List.filled_by(piece.end - piece.start, i => item_at(piece.start + i))
+      }
+
+      for offset in piece.start..piece.end { received.add(offset) }
+      confirmations.push((piece.start, piece.end))
+    }
+
+    if arrival(edit confirmations, edit rng) is some((start, end)) {
+      buffer.confirm(start, end)
+      for offset in start..end { confirmed.add(offset) }
+    }
+
+    if tick % 25 == 0 { buffer.mark_lost(0, buffer.end()) }
+    if tick % 40 == 0 {
+      start = buffer.front() + rng.below(buffer.end() - buffer.front() + 1)
+      end = min(start + 10, buffer.end())
+      buffer.abandon(start, end)
+      for offset in start..end { abandoned.add(offset) }
+    }
+  }
+
+  expect buffer.is_all_confirmed() and received.size == stream_size
+}
