@@ -16,11 +16,7 @@ fn long_stream(window: Size) -> Int {
     }
 
     (start, end) = flying.pop_front() else break
-    if rng.below(100) == 0 {
-      buffer.mark_lost(start, end)
-    } else {
-      buffer.confirm(start, end)
-    }
+    if rng.below(100) == 0 { buffer.mark_lost(start, end) } else { buffer.confirm(start, end) }
   }
 
   if not buffer.is_all_confirmed() { panic("the stream stalled") }

@@ -1,0 +1,10 @@
+test "a block is kept while the stream refills it, and given back after a burst" {
+  var storage = Storage<Int>.new()
+  storage.append(List.filled_by(1000, offset => offset))
+  storage.release_before(499)
+  expect storage.start == 0
+  storage.release_before(500)
+  expect storage.start == 500 and storage.peak_size == 1000
+  storage.release_before(998)
+  expect storage.peak_size == 2 and storage.slice(998, 1000) == [998, 999]
+}
