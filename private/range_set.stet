@@ -9,12 +9,36 @@ pub data Range { start: Int, end: Int }
 // The map's key is a range's end, so that a single search finds the range that holds an offset, or
 // else the next one.
 pub type RangeSet { start_by_end: SortedMap<Int, Int> }
+  claim @start_by_end.is_valid()
+  claim every entry in @start_by_end.entries() { 0 <= entry.value < entry.key }
 
-pub fn RangeSet.new() -> RangeSet { RangeSet { start_by_end: SortedMap.new() } }
+  // Ranges neither overlap nor touch.
+  claim every lower in @start_by_end.entries() {
+    every higher in @start_by_end.entries() {
+      if lower.key < higher.key { lower.key < higher.value }
+    }
+  }
 
-pub fn RangeSet.is_empty(self) -> Bool { @start_by_end.is_empty() }
+// What the claims mean by an offset being in the set.
+pub spec fn RangeSet.holds(self, offset: Int) -> Bool {
+  any entry in @start_by_end.entries() { entry.value <= offset < entry.key }
+}
+
+pub fn RangeSet.new() -> RangeSet {
+  claim every offset: Int { not result.holds(offset) }
+
+  RangeSet { start_by_end: SortedMap.new() }
+}
+
+pub fn RangeSet.is_empty(self) -> Bool {
+  claim result == every offset: Int { not @holds(offset) }
+
+  @first() is none
+}
 
 pub fn RangeSet.has(self, offset: Int) -> Bool {
+  claim result == @holds(offset)
+
   entry = @start_by_end.iter().greater_than(offset).next() else return false
   entry.value <= offset
 }
@@ -23,16 +47,44 @@ pub fn RangeSet.lowest(self) -> Int? { @first()?.start }
 
 // Returns the lowest range.
 pub fn RangeSet.first(self) -> Range? {
+  claim if result is some(range) {
+    0 <= range.start < range.end
+      and @holds(range.start)
+      and @holds(range.end - 1)
+      and not @holds(range.end)
+  }
+
+  claim every offset: Int {
+    if result is some(range) {
+      if offset < range.end { @holds(offset) == (offset >= range.start) }
+    } else {
+      not @holds(offset)
+    }
+  }
+
   entry = try @start_by_end.first()
   Range { start: entry.value, end: entry.key }
 }
 
 // Adds the offsets in start..end, and joins them to every range that they overlap or touch.
 pub fn RangeSet.add(edit self, start: Int, end: Int) {
+  require start >= 0
+  claim every offset: Int {
+    @holds(offset) == ((old self).holds(offset) or start <= offset < end)
+  }
+
   if start >= end { return }
 
   var low = start, high = end
   while @first_reaching(low) is some(neighbor) and neighbor.start <= high {
+    invariant 0 <= low <= start and end <= high
+    invariant every offset: Int {
+      (@holds(offset) or low <= offset < high)
+        == ((old self).holds(offset) or start <= offset < end)
+    }
+
+    decreases @start_by_end.size
+
     _ = @start_by_end.remove(neighbor.end)
     low = min(low, neighbor.start)
     high = max(high, neighbor.end)
@@ -43,22 +95,84 @@ pub fn RangeSet.add(edit self, start: Int, end: Int) {
 
 // Removes whichever offsets in start..end are in the set.
 pub fn RangeSet.remove(edit self, start: Int, end: Int) {
-  while @cut_first(start, end) is not none {}
+  claim every offset: Int {
+    @holds(offset) == ((old self).holds(offset) and not (start <= offset < end))
+  }
+
+  var from = start
+  while @cut_first(from, end) is some(part) {
+    invariant start <= from and (from == start or from <= end)
+    invariant every offset: Int {
+      @holds(offset) == ((old self).holds(offset) and not (start <= offset < from))
+    }
+
+    from = part.end
+  }
 }
 
 // Moves whichever offsets in start..end are in the set to another one.
 pub fn RangeSet.move_to(edit self, edit other: RangeSet, start: Int, end: Int) {
-  while @cut_first(start, end) is some(part) { other.add(part.start, part.end) }
+  claim every offset: Int {
+    @holds(offset) == ((old self).holds(offset) and not (start <= offset < end))
+  }
+
+  claim every offset: Int {
+    other.holds(offset)
+      == ((old other).holds(offset) or ((old self).holds(offset) and start <= offset < end))
+  }
+
+  var from = start
+  while @cut_first(from, end) is some(part) {
+    invariant start <= from and (from == start or from <= end)
+    invariant every offset: Int {
+      @holds(offset) == ((old self).holds(offset) and not (start <= offset < from))
+    }
+
+    invariant every offset: Int {
+      other.holds(offset)
+        == ((old other).holds(offset) or ((old self).holds(offset) and start <= offset < from))
+    }
+
+    other.add(part.start, part.end)
+    from = part.end
+  }
 }
 
 // Returns the lowest range that ends at the offset or after it.
 fn RangeSet.first_reaching(self, offset: Int) -> Range? {
+  claim if result is some(range) {
+    range.end >= offset and any entry in @start_by_end.entries() {
+      entry.key == range.end and entry.value == range.start
+    }
+  }
+
+  claim every entry in @start_by_end.entries() {
+    if entry.key >= offset { result is some(range) and range.end <= entry.key }
+  }
+
   entry = try @start_by_end.iter().at_least(offset).next()
   Range { start: entry.value, end: entry.key }
 }
 
 // Finds the lowest range that overlaps start..end, and removes and returns the part that does.
 fn RangeSet.cut_first(edit self, start: Int, end: Int) -> Range? {
+  claim if result is some(part) { 0 <= part.start and start <= part.start < part.end <= end }
+  claim every offset: Int {
+    if result is some(part) {
+      @holds(offset) == ((old self).holds(offset) and not (part.start <= offset < part.end))
+    } else {
+      @holds(offset) == (old self).holds(offset)
+    }
+  }
+
+  claim every offset: Int {
+    if result is some(part) {
+      if start <= offset < part.end { (old self).holds(offset) == (offset >= part.start) }
+    } else {
+      not (start <= offset < end and @holds(offset))
+    }
+  }
+
   if start >= end { return none }
   whole = try @first_reaching(start + 1)
   if whole.start >= end { return none }
