@@ -5,6 +5,8 @@
 
 pub module
 
+must only panic explicitly
+
 import ./private/range_set { RangeSet }
 import ./private/storage { Storage }
 
@@ -50,21 +52,68 @@ pub type SendBuffer<Item: Owned + Copy> {
   abandoned: RangeSet = RangeSet.new(),
   skip_in_flight: RangeSet = RangeSet.new(),
 }
+  claim 0 <= @sent <= @storage.end
 
-pub fn SendBuffer.new() -> SendBuffer<Item> { SendBuffer { storage: Storage.new() } }
+  // No offset is in two states, and only those in the stream are in any.
+  claim every offset: Int {
+    Int(@unsent.holds(offset))
+        + Int(@in_flight.holds(offset))
+        + Int(@lost.holds(offset))
+        + Int(@abandoned.holds(offset))
+        + Int(@skip_in_flight.holds(offset))
+      <= Int(0 <= offset < @storage.end)
+  }
+
+  // The stream is first offered in order, so nothing from `sent` on can be in flight or confirmed.
+  claim every offset: Int {
+    if offset < @sent {
+      not @unsent.holds(offset)
+    } else if offset < @storage.end {
+      @unsent.holds(offset) or @abandoned.holds(offset)
+    }
+  }
+
+  // Nothing is freed until it's confirmed or abandoned.
+  claim every offset: Int {
+    if @unsent.holds(offset) or @in_flight.holds(offset) or @lost.holds(offset) {
+      offset >= @storage.start
+    }
+  }
+
+  claim every method except [append] { identical(@appended(), (old self).appended()) }
+  claim every method except [next] { @sent == old @sent }
+
+pub fn SendBuffer.new() -> SendBuffer<Item> {
+  claim result.appended().size == 0
+
+  SendBuffer { storage: Storage.new() }
+}
 
 // The offset that the next item will get, which is also how many have been appended.
-pub fn SendBuffer.end(self) -> Int { @storage.end() }
+pub fn SendBuffer.end(self) -> Int {
+  claim result == @appended().size
+
+  @storage.end
+}
 
 // The lowest offset whose item may still have to be transmitted, or `end()` if there's none. The
 // items before it have been released.
 pub fn SendBuffer.front(self) -> Int {
+  claim every offset: Int {
+    if needs_item(@state_at(offset)) { result <= offset }
+  }
+
+  claim result == @end() or needs_item(@state_at(result))
+
   end = @end()
   min(@unsent.lowest() else end, min(@in_flight.lowest() else end, @lost.lowest() else end))
 }
 
 // Returns none for an offset that's outside the stream.
 pub fn SendBuffer.state(self, offset: Int) -> State? {
+  claim result == @state_at(offset)
+  claim (result is not none) == (0 <= offset < @end())
+
   if offset < 0 or offset >= @end() { return none }
   if @unsent.has(offset) { return :unsent }
   if @in_flight.has(offset) { return :in_flight }
@@ -76,14 +125,22 @@ pub fn SendBuffer.state(self, offset: Int) -> State? {
 
 // Whether the receiver has confirmed every offset, by its item or by its skip.
 pub fn SendBuffer.is_all_confirmed(self) -> Bool {
+  claim result == every offset in 0..@end() { @state_at(offset) == :confirmed }
+
   @front() == @end() and @abandoned.is_empty() and @skip_in_flight.is_empty()
 }
 
 // Copies items to the end of the stream.
 pub fn SendBuffer.append(edit self, items: [Item]) {
+  claim identical(@appended(), (old self).appended() + items)
+  claim every offset: Int {
+    @state_at(offset)
+      == if (old self).end() <= offset < @end() { :unsent } else { (old self).state_at(offset) }
+  }
+
   start = @end()
   @storage.append(items)
-  @unsent.add(start, @end())
+  @unsent.add(start, @storage.end)
 }
 
 // Returns the piece to transmit now, and counts it as in flight. It starts at the lowest offset
@@ -92,8 +149,45 @@ pub fn SendBuffer.append(edit self, items: [Item]) {
 //
 // Returns none if nothing is waiting, or if items are next and the limit is 0.
 pub fn SendBuffer.next(edit self, limit: Size) -> Piece<Item>? {
+  // A piece has the items that were appended at its offsets, and they fit the limit.
+  claim if result is some(piece) { 0 <= piece.start < piece.end <= @end() }
+  claim if result is some(piece) and piece.content is :items(items) {
+    items.size <= limit and identical(items, @appended()[piece.start..piece.end])
+  }
+
+  // All of a piece was waiting and is now in flight, and nothing else changes.
+  claim every offset: Int {
+    before = (old self).state_at(offset)
+    if result is some(piece) and piece.start <= offset < piece.end {
+      match piece.content {
+        :items(_) => before is some(:unsent | :lost) and @state_at(offset) == :in_flight
+        :skip => before == :abandoned and @state_at(offset) == :skip_in_flight
+      }
+    } else {
+      @state_at(offset) == before
+    }
+  }
+
+  // Nothing that's waiting is passed over.
+  claim every offset: Int {
+    if is_waiting((old self).state_at(offset)) {
+      if result is some(piece) { piece.start <= offset } else { limit == 0 }
+    }
+  }
+
+  // No new item is offered while any is lost.
+  claim if result is some(piece) {
+    every offset in piece.start..piece.end {
+      if (old self).state_at(offset) == :unsent {
+        every other: Int { (old self).state_at(other) != :lost }
+      }
+    }
+  }
+
+  claim @sent == if result is some(piece) { max(old @sent, piece.end) } else { old @sent }
+
   edit source = if @lost.is_empty() { @unsent } else { @lost }
-  if @abandoned.first() is some(skip) and skip.start < (source.lowest() else @storage.end()) {
+  if @abandoned.first() is some(skip) and skip.start < (source.lowest() else @storage.end) {
     @abandoned.move_to(edit @skip_in_flight, skip.start, skip.end)
     @sent = max(@sent, skip.end)
     return Piece { start: skip.start, end: skip.end, content: :skip }
@@ -112,6 +206,13 @@ pub fn SendBuffer.next(edit self, limit: Size) -> Piece<Item>? {
 // Records that the receiver has start..end, even if it had been reported lost. The range needn't
 // match any piece, and may overlap earlier reports.
 pub fn SendBuffer.confirm(edit self, start: Int, end: Int) fails BadRange {
+  claim succeeds == (0 <= start <= end <= @end() and (start == end or end <= @sent))
+  claim if fails { identical(self, old self) }
+  claim every offset: Int {
+    @state_at(offset)
+      == if succeeds and start <= offset < end { :confirmed } else { (old self).state_at(offset) }
+  }
+
   @check_range(start, end)
 
   // Believing this would drop items that nobody has received.
@@ -127,6 +228,14 @@ pub fn SendBuffer.confirm(edit self, start: Int, end: Int) fails BadRange {
 // Records that whatever is in flight in start..end has to be offered again. The range's other
 // offsets stay as they are, so a late report does no harm.
 pub fn SendBuffer.mark_lost(edit self, start: Int, end: Int) fails BadRange {
+  claim succeeds == (0 <= start <= end <= @end())
+  claim if fails { identical(self, old self) }
+  claim every offset: Int {
+    before = (old self).state_at(offset)
+    @state_at(offset)
+      == if succeeds and start <= offset < end { after_loss(before) } else { before }
+  }
+
   @check_range(start, end)
   @in_flight.move_to(edit @lost, start, end)
   @skip_in_flight.move_to(edit @abandoned, start, end)
@@ -135,6 +244,14 @@ pub fn SendBuffer.mark_lost(edit self, start: Int, end: Int) fails BadRange {
 // Gives up the items in start..end, whether or not they've been sent, so that a skip is offered in
 // their place. Offsets that are already confirmed or abandoned stay as they are.
 pub fn SendBuffer.abandon(edit self, start: Int, end: Int) fails BadRange {
+  claim succeeds == (0 <= start <= end <= @end())
+  claim if fails { identical(self, old self) }
+  claim every offset: Int {
+    before = (old self).state_at(offset)
+    @state_at(offset)
+      == if succeeds and start <= offset < end and needs_item(before) { :abandoned } else { before }
+  }
+
   @check_range(start, end)
   @unsent.move_to(edit @abandoned, start, end)
   @in_flight.move_to(edit @abandoned, start, end)
@@ -145,4 +262,26 @@ pub fn SendBuffer.abandon(edit self, start: Int, end: Int) fails BadRange {
 fn SendBuffer.check_range(self, start: Int, end: Int) fails BadRange {
   if start > end { fail :backward }
   if start < 0 or end > @end() { fail :outside_stream }
+}
+
+// The claims above are written in terms of these definitions, which are never compiled.
+
+// Every item that was ever appended, including those that have been freed.
+pub spec fn SendBuffer.appended(self) -> [Item] { @storage.history }
+
+pub spec fn SendBuffer.state_at(self, offset: Int) -> State? {
+  if @unsent.holds(offset) { return :unsent }
+  if @in_flight.holds(offset) { return :in_flight }
+  if @lost.holds(offset) { return :lost }
+  if @abandoned.holds(offset) { return :abandoned }
+  if @skip_in_flight.holds(offset) { return :skip_in_flight }
+  if 0 <= offset < @appended().size { :confirmed } else { none }
+}
+
+pub spec fn needs_item(state: State?) -> Bool { state is some(:unsent | :in_flight | :lost) }
+
+pub spec fn is_waiting(state: State?) -> Bool { state is some(:unsent | :lost | :abandoned) }
+
+pub spec fn after_loss(state: State?) -> State? {
+  if state == :in_flight { :lost } else if state == :skip_in_flight { :abandoned } else { state }
 }

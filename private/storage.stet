@@ -4,20 +4,34 @@
 pub type Storage<Item: Owned + Copy> {
   // The offset of the first item that's still in memory.
   pub readonly start: Int = 0,
+  // The offset that the next item will get.
+  pub readonly end: Int = 0,
   items: List<Item> = [],
   // The most items that the block has held since it was last shrunk.
   peak_size: Size = 0,
+  // Every item that was ever appended. Only proofs have this, so it takes no memory.
+  pub readonly history: ProofOnly<List<Item>> = proof_only([]),
+}
+  claim 0 <= @start and @start + @items.size == @end == @history.size
+  claim identical(@items, @history[@start..])
+
+pub fn Storage.new() -> Storage<Item> {
+  claim result.start == 0 and result.history.size == 0
+
+  Storage {}
 }
 
-pub fn Storage.new() -> Storage<Item> { Storage {} }
+pub fn Storage.append(edit self, items: [Item]) {
+  claim identical(@history, old @history + items) and @start == old @start
 
-// The offset that the next item will get.
-pub fn Storage.end(self) -> Int { @start + @items.size }
-
-pub fn Storage.append(edit self, items: [Item]) { @items.extend(items) }
+  @end = @end.checked_add(items.size) else panic("no stream reaches 2^63 items")
+  @items.extend(items)
+  @history = proof_only(@history + items)
+}
 
 pub fn Storage.slice(self, start: Int, end: Int) -> [Item] {
-  require @start <= start <= end <= @end()
+  require @start <= start <= end <= @end
+  claim identical(result, @history[start..end])
 
   @items[start - @start..end - @start]
 }
@@ -25,10 +39,14 @@ pub fn Storage.slice(self, start: Int, end: Int) -> [Item] {
 // Gives up the items before an offset. Freeing them means moving the rest down, so that
 // waits until they're at least half of all the items. Each move is then paid for by a freed item.
 pub fn Storage.release_before(edit self, offset: Int) {
-  require @start <= offset <= @end()
+  require @start <= offset <= @end
+  claim identical(@history, old @history) and @start <= offset
+
+  // What's been released and not yet freed never outnumbers what's still needed.
+  claim offset - @start <= @end - offset
 
   released = offset - @start
-  if released < @end() - offset { return }
+  if released < @end - offset { return }
   @peak_size = max(@peak_size, @items.size)
   @items.remove_range(0, released)
   @start = offset
