@@ -6,6 +6,7 @@
 pub module
 
 must only panic explicitly
+must terminate
 
 import ./private/range_set { RangeSet }
 import ./private/storage { Storage }

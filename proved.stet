@@ -1,0 +1,106 @@
+// Laws about any number of calls, in any order. This file is only here for its proofs, and the
+// package's users can't import it.
+import ./send_buffer { Piece, SendBuffer }
+
+pub type Call =
+  | append(List<u8>)
+  | next(Size)
+  | confirm(Int, Int)
+  | mark_lost(Int, Int)
+  | abandon(Int, Int)
+
+// Makes a call, and returns the piece if it offers one. A refused range is ignored.
+fn make(edit buffer: SendBuffer<u8>, call: Call) -> Piece<u8>? {
+  match call {
+    :append(items) => buffer.append(items)
+    :next(limit) => return buffer.next(limit)
+    :confirm(start, end) => buffer.confirm(start, end) catch _ {}
+    :mark_lost(start, end) => buffer.mark_lost(start, end) catch _ {}
+    :abandon(start, end) => buffer.abandon(start, end) catch _ {}
+  }
+
+  none
+}
+
+fn covers(piece: Piece<u8>, offset: Int) -> Bool { piece.start <= offset < piece.end }
+
+// A confirmed offset is never offered again, as an item or as a skip.
+pub fn confirmed_is_never_offered(
+  edit buffer: SendBuffer<u8>,
+  start: Int,
+  end: Int,
+  offset: Int,
+  calls: [Call],
+) -> Bool {
+  require start <= offset < end
+  claim if succeeds { result }
+
+  buffer.confirm(start, end)
+  for call in calls {
+    invariant buffer.state_at(offset) == :confirmed
+
+    if make(edit buffer, call) is some(piece) and covers(piece, offset) { return false }
+  }
+
+  true
+}
+
+// An abandoned offset is only ever offered as a skip.
+pub fn abandoned_is_only_skipped(
+  edit buffer: SendBuffer<u8>,
+  start: Int,
+  end: Int,
+  offset: Int,
+  calls: [Call],
+) -> Bool {
+  require start <= offset < end
+  claim if succeeds { result }
+
+  buffer.abandon(start, end)
+  for call in calls {
+    invariant buffer.state_at(offset) is some(:abandoned | :skip_in_flight | :confirmed)
+
+    if make(edit buffer, call) is some(piece) and covers(piece, offset) and piece.content != :skip {
+      return false
+    }
+  }
+
+  true
+}
+
+// Whenever an item's offset is offered with items, that item is the one in its place.
+pub fn item_never_changes(
+  edit buffer: SendBuffer<u8>,
+  items: [u8],
+  index: Size,
+  calls: [Call],
+) -> Bool {
+  require index < items.size
+  claim result
+
+  offset = buffer.end() + index
+  buffer.append(items)
+  for call in calls {
+    invariant offset < buffer.appended().size and buffer.appended()[offset] == items[index]
+
+    piece = make(edit buffer, call) else continue
+    if covers(piece, offset)
+        and piece.content is :items(offered)
+        and offered.get(offset - piece.start) != items[index] {
+      return false
+    }
+  }
+
+  true
+}
+
+// The buffer never stalls: until everything is confirmed, a loss report for the whole stream leaves
+// it with a piece to offer.
+pub fn timeout_gives_a_piece(edit buffer: SendBuffer<u8>, limit: Size) -> Bool {
+  require limit > 0
+  claim succeeds and result
+
+  if buffer.is_all_confirmed() { return true }
+  buffer.mark_lost(0, buffer.end())
+  buffer.next(limit) is not none
+}
