@@ -18,3 +18,10 @@
 5. Lost material is offered before new material, and no piece has more items than my limit.
 6. The stream never stalls: whatever is unsent, lost or abandoned gets offered.
 7. Items that I've abandoned are never offered again. Only their skip is.
+
+## Other rules
+- A report names offsets and not transmissions. So a late loss report for an offset that has since
+  been resent, and isn't yet confirmed, has it offered once more.
+- A skip for offsets that were never sent waits for its turn in the stream, and can't be confirmed
+  until it has been offered.
+- An empty range anywhere from 0 to the stream's end is accepted, and does nothing.

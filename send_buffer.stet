@@ -227,7 +227,7 @@ pub fn SendBuffer.confirm(edit self, start: Int, end: Int) fails BadRange {
 }
 
 // Records that whatever is in flight in start..end has to be offered again. The range's other
-// offsets stay as they are, so a late report does no harm.
+// offsets stay as they are, so a late report never brings back a confirmed one.
 pub fn SendBuffer.mark_lost(edit self, start: Int, end: Int) fails BadRange {
   claim succeeds == (0 <= start <= end <= @end())
   claim if fails { identical(self, old self) }
