@@ -169,10 +169,23 @@ pub fn SendBuffer.next(edit self, limit: Size) -> Piece<Item>? {
     }
   }
 
+  // A piece is as long as it can be. It only ends where the state changes, or the limit is reached.
+  claim if result is some(piece) {
+    (old self).state_at(piece.end) != (old self).state_at(piece.start)
+      or (piece.content is :items(items) and items.size == limit)
+  }
+
   // Nothing that's waiting is passed over.
   claim every offset: Int {
     if is_waiting((old self).state_at(offset)) {
       if result is some(piece) { piece.start <= offset } else { limit == 0 }
+    }
+  }
+
+  // A skip fits any limit, so it's only held back by items that are waiting before it.
+  claim every offset: Int {
+    if result is none and @state_at(offset) == :abandoned {
+      any earlier in 0..offset { @state_at(earlier) is some(:unsent | :lost) }
     }
   }
 

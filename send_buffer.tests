@@ -40,6 +40,17 @@ test "pieces fit the limit, whatever the sizes of the appends" {
   expect drain(edit buffer, 1 << 56) == "7:hi"
 }
 
+test "large pieces fill the limit, and a large skip stays whole" {
+  var buffer = holding("x".repeat(200_000))
+  buffer.abandon(70_000, 170_000)
+  var ends = List<Int>()
+  while buffer.next(65_536) is some(piece) { ends.push(piece.end) }
+  expect ends == [65_536, 70_000, 170_000, 200_000]
+
+  buffer.mark_lost(100, 70_000)
+  expect buffer.next(1200)?.end == 1300
+}
+
 test "no items fit a limit of 0" {
   var buffer = holding("ab")
   expect buffer.next(0) is none and buffer.state(0) == :unsent
