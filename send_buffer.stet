@@ -81,11 +81,17 @@ pub type SendBuffer<Item: Owned + Copy> {
     }
   }
 
+  // Storage is freed from the front. This lapses in the middle of a report, so it's claimed of
+  // `new` and of each method, and not of every value.
+  claim every method {
+    if (old self).is_compact() { @is_compact() }
+  }
+
   claim every method except [append] { identical(@appended(), (old self).appended()) }
   claim every method except [next] { @sent == old @sent }
 
 pub fn SendBuffer.new() -> SendBuffer<Item> {
-  claim result.appended().size == 0
+  claim result.appended().size == 0 and result.is_compact()
 
   SendBuffer { storage: Storage.new() }
 }
@@ -290,6 +296,12 @@ pub spec fn SendBuffer.state_at(self, offset: Int) -> State? {
   if @abandoned.holds(offset) { return :abandoned }
   if @skip_in_flight.holds(offset) { return :skip_in_flight }
   if 0 <= offset < @appended().size { :confirmed } else { none }
+}
+
+// The items in memory before the front, if there are any, are fewer than the rest.
+pub spec fn SendBuffer.is_compact(self) -> Bool {
+  released = @front() - @storage.start
+  released == 0 or released < @end() - @front()
 }
 
 pub spec fn needs_item(state: State?) -> Bool { state is some(:unsent | :in_flight | :lost) }

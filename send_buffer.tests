@@ -132,6 +132,24 @@ test "a steady stream takes at most twice the room of what's unconfirmed" {
   }
 }
 
+test "a stream of whole packets is freed as it's confirmed or abandoned" {
+  packet = "x".repeat(1200)
+  is_abandoned = each(false, true)
+  var buffer = having_sent(packet.repeat(10))
+  for start in 0..120_000 by 1200 {
+    buffer.append(packet)
+    _ = buffer.next(1200)
+    if is_abandoned {
+      buffer.abandon(start, start + 1200)
+      _ = buffer.next(0)
+    } else {
+      buffer.confirm(start, start + 1200)
+    }
+
+    expect buffer.end() - buffer.front() == 12_000 and buffer.end() - buffer.storage.start < 24_000
+  }
+}
+
 test "an unsent stretch is skipped when its turn comes" {
   var buffer = holding("abcdefgh")
   buffer.abandon(2, 7)

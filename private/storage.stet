@@ -42,8 +42,8 @@ pub fn Storage.release_before(edit self, offset: Int) {
   require @start <= offset <= @end
   claim identical(@history, old @history) and @start <= offset
 
-  // What's been released and not yet freed never outnumbers what's still needed.
-  claim offset - @start <= @end - offset
+  // The released items are all freed once they're at least half, and until then none is.
+  claim @start == if offset - old @start >= @end - offset { offset } else { old @start }
 
   released = offset - @start
   if released < @end - offset { return }
