@@ -1,5 +1,7 @@
-// Laws about any number of calls, in any order. This file is only here for its proofs, and the
-// package's users can't import it.
+// Laws about any number of calls, in any order, and about what freeing costs. This file is only
+// here for its proofs, and the package's users can't import it.
+import cost
+import ./private/storage { Storage }
 import ./send_buffer { Piece, SendBuffer }
 
 pub type Call =
@@ -103,4 +105,13 @@ pub fn timeout_gives_a_piece(edit buffer: SendBuffer<u8>, limit: Size) -> Bool {
   if buffer.is_all_confirmed() { return true }
   buffer.mark_lost(0, buffer.end())
   buffer.next(limit) is not none
+}
+
+// The work of freeing is at most a step for each byte that's freed, however many are still needed.
+// This isn't a claim on `release_before` itself, because a larger item takes more steps to move.
+pub fn freeing_pays_for_moving(edit storage: Storage<u8>, offset: Int) {
+  require storage.start <= offset <= storage.end
+  claim cost.steps() <= storage.start - old storage.start
+
+  storage.release_before(offset)
 }
