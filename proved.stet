@@ -4,15 +4,15 @@ import cost
 import ./private/storage { Storage }
 import ./send_buffer { Piece, SendBuffer }
 
-pub type Call =
-  | append(List<u8>)
+pub type Call<Item: Owned + Copy> =
+  | append(List<Item>)
   | next(Size)
   | confirm(Int, Int)
   | mark_lost(Int, Int)
   | abandon(Int, Int)
 
 // Makes a call, and returns the piece if it offers one. A refused range is ignored.
-fn make(edit buffer: SendBuffer<u8>, call: Call) -> Piece<u8>? {
+fn make<Item: Owned + Copy>(edit buffer: SendBuffer<Item>, call: Call<Item>) -> Piece<Item>? {
   match call {
     :append(items) => buffer.append(items)
     :next(limit) => return buffer.next(limit)
@@ -32,7 +32,7 @@ pub fn confirmed_is_never_offered(
   start: Int,
   end: Int,
   offset: Int,
-  calls: [Call],
+  calls: [Call<u8>],
 ) -> Bool {
   require start <= offset < end
   claim if succeeds { result }
@@ -53,7 +53,7 @@ pub fn abandoned_is_only_skipped(
   start: Int,
   end: Int,
   offset: Int,
-  calls: [Call],
+  calls: [Call<u8>],
 ) -> Bool {
   require start <= offset < end
   claim if succeeds { result }
@@ -75,7 +75,7 @@ pub fn item_never_changes(
   edit buffer: SendBuffer<u8>,
   items: [u8],
   index: Size,
-  calls: [Call],
+  calls: [Call<u8>],
 ) -> Bool {
   require index < items.size
   claim result
@@ -94,6 +94,14 @@ pub fn item_never_changes(
   }
 
   true
+}
+
+// Only an append changes the stream. A generic function is only proved for the types that it's used
+// with, so this also has each call's own claims proved for items that own memory.
+pub fn only_append_changes_texts(edit buffer: SendBuffer<Text>, call: Call<Text>) {
+  claim call is :append(_) or identical(buffer.appended(), (old buffer).appended())
+
+  _ = make(edit buffer, call)
 }
 
 // The buffer never stalls: until everything is confirmed, a loss report for the whole stream leaves

@@ -287,7 +287,7 @@ fn SendBuffer.check_range(self, start: Int, end: Int) fails BadRange {
 // The claims above are written in terms of these definitions, which are never compiled.
 
 // Every item that was ever appended, including those that have been freed.
-pub spec fn SendBuffer.appended(self) -> [Item] { @storage.history }
+pub spec fn SendBuffer.appended(self) -> [Item] { @storage.history() }
 
 pub spec fn SendBuffer.state_at(self, offset: Int) -> State? {
   if @unsent.holds(offset) { return :unsent }

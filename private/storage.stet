@@ -10,28 +10,34 @@ pub type Storage<Item: Owned + Copy> {
   // The most items that the block has held since it was last shrunk.
   peak_size: Size = 0,
   // Every item that was ever appended. Only proofs have this, so it takes no memory.
-  pub readonly history: ProofOnly<List<Item>> = proof_only([]),
+  kept: ProofOnly<List<Kept<Item>>> = proof_only([]),
 }
-  claim 0 <= @start and @start + @items.size == @end == @history.size
-  claim identical(@items, @history[@start..])
+  claim 0 <= @start and @start + @items.size == @end == @kept.size
+  claim identical(@items, @kept.map(kept => kept.item)[@start..])
+
+// A Text or a List that's directly in a proof's list may be of any size, so it might not be an
+// Item. One that's in a record has the limits of ordinary code.
+data Kept<Item> { item: Item }
+
+pub spec fn Storage.history(self) -> [Item] { @kept.map(kept => kept.item) }
 
 pub fn Storage.new() -> Storage<Item> {
-  claim result.start == 0 and result.history.size == 0
+  claim result.start == 0 and result.history().size == 0
 
   Storage {}
 }
 
 pub fn Storage.append(edit self, items: [Item]) {
-  claim identical(@history, old @history + items) and @start == old @start
+  claim identical(@history(), (old self).history() + items) and @start == old @start
 
   @end = @end.checked_add(items.size) else panic("no stream reaches 2^63 items")
   @items.extend(items)
-  @history = proof_only(@history + items)
+  @kept = proof_only(@kept + items.map(item => Kept { item }))
 }
 
 pub fn Storage.slice(self, start: Int, end: Int) -> [Item] {
   require @start <= start <= end <= @end
-  claim identical(result, @history[start..end])
+  claim identical(result, @history()[start..end])
 
   @items[start - @start..end - @start]
 }
@@ -40,7 +46,7 @@ pub fn Storage.slice(self, start: Int, end: Int) -> [Item] {
 // waits until they're at least half of all the items. Each move is then paid for by a freed item.
 pub fn Storage.release_before(edit self, offset: Int) {
   require @start <= offset <= @end
-  claim identical(@history, old @history) and @start <= offset
+  claim identical(@history(), (old self).history()) and @start <= offset
 
   // The released items are all freed once they're at least half, and until then none is.
   claim @start == if offset - old @start >= @end - offset { offset } else { old @start }
