@@ -87,6 +87,32 @@ pub type SendBuffer<Item: Owned + Copy> {
     if (old self).is_compact() { @is_compact() }
   }
 
+  // Confirmation is final, and an abandoned item never comes back.
+  claim every method {
+    every offset in 0..(old self).end() {
+      before = (old self).state_at(offset)
+      if before == :confirmed {
+        @state_at(offset) == :confirmed
+      } else if not needs_item(before) {
+        not needs_item(@state_at(offset))
+      }
+    }
+  }
+
+  // Being in no set counts as confirmed, so a method that dropped an offset would lose it silently.
+  claim every method except [confirm] {
+    every offset: Int {
+      if @state_at(offset) == :confirmed { (old self).state_at(offset) == :confirmed }
+    }
+  }
+
+  // Only the user gives up an item.
+  claim every method except [confirm, abandon] {
+    every offset: Int {
+      if needs_item((old self).state_at(offset)) { needs_item(@state_at(offset)) }
+    }
+  }
+
   claim every method except [append] { identical(@appended(), (old self).appended()) }
   claim every method except [next] { @sent == old @sent }
 
