@@ -25,3 +25,5 @@
 - A skip for offsets that were never sent waits for its turn in the stream, and can't be confirmed
   until it has been offered.
 - An empty range anywhere from 0 to the stream's end is accepted, and does nothing.
+- A range that's bad in two ways is refused for the first of `backward`, `outside_stream` and
+  `not_sent` that applies.

@@ -253,6 +253,8 @@ pub fn SendBuffer.next(edit self, limit: Size) -> Piece<Item>? {
 // match any piece, and may overlap earlier reports.
 pub fn SendBuffer.confirm(edit self, start: Int, end: Int) fails BadRange {
   claim succeeds == (0 <= start <= end <= @end() and (start == end or end <= @sent))
+  claim (fails :backward) == (start > end)
+  claim (fails :not_sent) == (0 <= start < end <= @end() and end > @sent)
   claim if fails { identical(self, old self) }
   claim every offset: Int {
     @state_at(offset)
@@ -275,6 +277,10 @@ pub fn SendBuffer.confirm(edit self, start: Int, end: Int) fails BadRange {
 // offsets stay as they are, so a late report never brings back a confirmed one.
 pub fn SendBuffer.mark_lost(edit self, start: Int, end: Int) fails BadRange {
   claim succeeds == (0 <= start <= end <= @end())
+  claim if fails {
+    if start > end { fails :backward } else { fails :outside_stream }
+  }
+
   claim if fails { identical(self, old self) }
   claim every offset: Int {
     before = (old self).state_at(offset)
@@ -291,6 +297,10 @@ pub fn SendBuffer.mark_lost(edit self, start: Int, end: Int) fails BadRange {
 // their place. Offsets that are already confirmed or abandoned stay as they are.
 pub fn SendBuffer.abandon(edit self, start: Int, end: Int) fails BadRange {
   claim succeeds == (0 <= start <= end <= @end())
+  claim if fails {
+    if start > end { fails :backward } else { fails :outside_stream }
+  }
+
   claim if fails { identical(self, old self) }
   claim every offset: Int {
     before = (old self).state_at(offset)

@@ -111,6 +111,12 @@ test "a bad range is refused, and changes nothing" {
   expect buffer.state(0) == :in_flight and drain(edit buffer, 10) == "2:cd"
 }
 
+test "a refusal says what was wrong" {
+  expect "{BadRange.backward}" == "the range ends before it starts"
+  expect "{BadRange.outside_stream}" == "the range is outside the stream"
+  expect "{BadRange.not_sent}" == "the range has offsets that were never sent"
+}
+
 test "one unconfirmed item holds the front, and can still be resent" {
   var buffer = having_sent("abcdefgh")
   buffer.confirm(6, 8)
