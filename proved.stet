@@ -2,7 +2,7 @@
 // here for its proofs, and the package's users can't import it.
 import cost
 import ./private/storage { Storage }
-import ./send_buffer { Piece, SendBuffer }
+import ./send_buffer { Piece, SendBuffer, is_waiting }
 
 pub type Call<Item: Owned + Copy> =
   | append(List<Item>)
@@ -113,6 +113,45 @@ pub fn timeout_gives_a_piece(edit buffer: SendBuffer<u8>, limit: Size) -> Bool {
   if buffer.is_all_confirmed() { return true }
   buffer.mark_lost(0, buffer.end())
   buffer.next(limit) is not none
+}
+
+// Whatever has happened so far, one timeout and then a link that works are enough to finish the
+// stream. Each piece can be confirmed, and the pieces run out.
+pub fn working_link_finishes_the_stream(edit buffer: SendBuffer<u8>, limit: Size) -> Bool {
+  require limit > 0
+  claim succeeds and result
+  claim terminates
+
+  buffer.mark_lost(0, buffer.end())
+  spec var done = 0
+  while buffer.next(limit) is some(piece) {
+    invariant 0 <= done <= buffer.end()
+    invariant every offset in 0..buffer.end() {
+      state = buffer.state_at(offset)
+      state == :confirmed or (offset >= done and is_waiting(state))
+    }
+
+    decreases buffer.end() - done
+
+    buffer.confirm(piece.start, piece.end)
+    spec done = piece.end
+  }
+
+  buffer.is_all_confirmed()
+}
+
+// Whatever a peer reports, an offset never counts as confirmed unless a piece has covered it.
+pub fn confirmed_was_offered(offset: Size, calls: [Call<u8>]) -> Bool {
+  claim result
+
+  var buffer = SendBuffer<u8>.new(), was_offered = false
+  for call in calls {
+    invariant was_offered == (offset < buffer.sent)
+
+    if make(edit buffer, call) is some(piece) and covers(piece, offset) { was_offered = true }
+  }
+
+  was_offered or buffer.state(offset) != :confirmed
 }
 
 // The work of freeing is at most a step for each byte that's freed, however many are still needed.

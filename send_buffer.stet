@@ -230,6 +230,8 @@ pub fn SendBuffer.next(edit self, limit: Size) -> Piece<Item>? {
     }
   }
 
+  // The stream is first offered in order, with no gaps.
+  claim if result is some(piece) { piece.start <= old @sent }
   claim @sent == if result is some(piece) { max(old @sent, piece.end) } else { old @sent }
 
   edit source = if @lost.is_empty() { @unsent } else { @lost }
