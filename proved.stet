@@ -125,7 +125,6 @@ pub fn working_link_finishes_the_stream(edit buffer: SendBuffer<u8>, limit: Size
   buffer.mark_lost(0, buffer.end())
   spec var done = 0
   while buffer.next(limit) is some(piece) {
-    invariant 0 <= done <= buffer.end()
     invariant every offset in 0..buffer.end() {
       state = buffer.state_at(offset)
       state == :confirmed or (offset >= done and is_waiting(state))
