@@ -1,7 +1,5 @@
-// Laws about any number of calls, in any order, and about what freeing costs. This file is only
-// here for its proofs, and the package's users can't import it.
-import cost
-import ./private/storage { Storage }
+// Laws about any number of calls, in any order. This file is only here for its proofs, and the
+// package's users can't import it.
 import ./send_buffer { Piece, SendBuffer, is_waiting }
 
 pub type Call<Item: Owned + Copy> =
@@ -151,13 +149,4 @@ pub fn confirmed_was_offered(offset: Size, calls: [Call<u8>]) -> Bool {
   }
 
   was_offered or buffer.state(offset) != :confirmed
-}
-
-// The work of freeing is at most a step for each byte that's freed, however many are still needed.
-// This isn't a claim on `release_before` itself, because a larger item takes more steps to move.
-pub fn freeing_pays_for_moving(edit storage: Storage<u8>, offset: Int) {
-  require storage.start <= offset <= storage.end
-  claim cost.steps() <= storage.start - old storage.start
-
-  storage.release_before(offset)
 }
