@@ -17,6 +17,7 @@ fn is_within_limit(name: Str) -> Bool {
 }
 
 // Many connections each have a burst of 4 MB, and then stay open with a few bytes unconfirmed.
+// Each report covers half of what's left.
 fn bursts_are_given_back(is_abandoned: Bool) -> Bool {
   burst = List.filled(4 * megabyte, u8('x'))
   var buffers = List.filled_by(64, _ => SendBuffer<u8>.new())
@@ -24,11 +25,12 @@ fn bursts_are_given_back(is_abandoned: Bool) -> Bool {
     buffer.append(burst)
     while buffer.end() - buffer.front() > packet_size {
       start = buffer.front()
+      size = (buffer.end() - start) / 2
       if is_abandoned {
-        buffer.abandon(start, start + packet_size)
+        buffer.abandon(start, start + size)
       } else {
-        _ = buffer.next(packet_size)
-        buffer.confirm(start, start + packet_size)
+        _ = buffer.next(size)
+        buffer.confirm(start, start + size)
       }
     }
   }
