@@ -142,6 +142,22 @@ pub fn SendBuffer.front(self) -> Int {
   min(@unsent.lowest() else end, min(@in_flight.lowest() else end, @lost.lowest() else end))
 }
 
+// How many offsets there are from the first unconfirmed one to the end of the stream. The buffer
+// keeps nothing for any others, so to limit its memory, stop appending while this is too large.
+pub fn SendBuffer.backlog(self) -> Int {
+  claim 0 <= result <= @end()
+  claim every offset in 0..@end() - result { @state_at(offset) == :confirmed }
+  claim result == 0 or @state_at(@end() - result) != :confirmed
+
+  // It limits all that's in memory, however a peer breaks up the stream.
+  claim if @is_compact() { @storage.end - @storage.start <= 2 * result }
+  claim @range_starts().size <= result by {
+    pigeonhole_in_range(@range_starts(), start => start, @end() - result, @end())
+  }
+
+  @end() - @front()
+}
+
 // Returns none for an offset that's outside the stream.
 pub fn SendBuffer.state(self, offset: Int) -> State? {
   claim result == @state_at(offset)
@@ -340,6 +356,15 @@ pub spec fn SendBuffer.state_at(self, offset: Int) -> State? {
 pub spec fn SendBuffer.is_compact(self) -> Bool {
   released = @front() - @storage.start
   released == 0 or released < @end() - @front()
+}
+
+// The start of every range that's in memory.
+spec fn SendBuffer.range_starts(self) -> [Int] {
+  @unsent.starts()
+    + @in_flight.starts()
+    + @lost.starts()
+    + @abandoned.starts()
+    + @skip_in_flight.starts()
 }
 
 pub spec fn needs_item(state: State?) -> Bool { state is some(:unsent | :in_flight | :lost) }

@@ -24,6 +24,15 @@ pub spec fn RangeSet.holds(self, offset: Int) -> Bool {
   any entry in @start_by_end.entries() { entry.value <= offset < entry.key }
 }
 
+// Where each range starts, which lets a claim count them.
+pub spec fn RangeSet.starts(self) -> [Int] {
+  claim result.size == @start_by_end.size
+  claim result.all_distinct(start => start)
+  claim every start in result { @holds(start) }
+
+  @start_by_end.entries().map(entry => entry.value)
+}
+
 pub fn RangeSet.new() -> RangeSet {
   claim every offset: Int { not result.holds(offset) }
 

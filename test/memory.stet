@@ -59,7 +59,7 @@ fn limit_holds_when_skips_are_ignored() -> Bool {
   packet = List.filled(packet_size, u8('x'))
   var buffer = SendBuffer<u8>.new()
   for _ in 0..15_000 {
-    if buffer.end() - buffer.front() >= 100 * packet_size { break }
+    if buffer.backlog() >= 100 * packet_size { break }
     start = buffer.end()
     buffer.append(packet)
     while buffer.next(packet_size) is not none {}
