@@ -18,6 +18,7 @@
 5. Lost material is offered before new material, and no piece has more items than my limit.
 6. The stream never stalls: whatever is unsent, lost or abandoned gets offered.
 7. Items that I've abandoned are never offered again. Only their skip is.
+8. If I stop appending while the backlog is too large, no peer can make the buffer grow without limit.
 
 ## Other rules
 - A report names offsets and not transmissions. So a late loss report for an offset that has since

@@ -155,7 +155,8 @@ pub fn SendBuffer.backlog(self) -> Int {
     pigeonhole_in_range(@range_starts(), start => start, @end() - result, @end())
   }
 
-  @end() - @front()
+  end = @end()
+  end - min(@front(), min(@abandoned.lowest() else end, @skip_in_flight.lowest() else end))
 }
 
 // Returns none for an offset that's outside the stream.

@@ -187,6 +187,17 @@ test "a skip is offered again until it's confirmed, though its items are freed a
   expect buffer.next(10) is none and buffer.is_all_confirmed()
 }
 
+test "an abandoned stretch stays in the backlog until its skip is confirmed" {
+  var buffer = having_sent("abcdef")
+  buffer.abandon(0, 4)
+  expect buffer.front() == 4 and buffer.backlog() == 6
+  expect drain(edit buffer, 10) == "0..4:skip" and buffer.backlog() == 6
+  buffer.confirm(1, 6)
+  expect buffer.front() == 6 and buffer.backlog() == 6
+  buffer.confirm(0, 1)
+  expect buffer.backlog() == 0
+}
+
 test "items that turn out to have arrived need no skip" {
   var buffer = having_sent("abcd")
   buffer.abandon(0, 4)

@@ -102,6 +102,8 @@ fn compare(steps: [Step]) {
     for at in -1..=model.states.size { expect buffer.state(at) == model.states.get(at) }
     expect buffer.end() == model.items.size and buffer.sent == model.offered.size
     expect buffer.front() == (model.states.find_where(needs_item) else model.items.size)
+    unconfirmed = model.states.find_where(state => state != :confirmed) else model.items.size
+    expect buffer.backlog() == model.items.size - unconfirmed
     expect buffer.is_all_confirmed() == model.states.all(state => state == :confirmed)
   }
 }
