@@ -1,5 +1,6 @@
 // Laws about any number of calls, in any order. This file is only here for its proofs, and the
 // package's users can't import it.
+import sorted
 import ./send_buffer { Piece, SendBuffer, is_waiting }
 
 pub type Call<Item: Owned + Copy> =
@@ -10,7 +11,10 @@ pub type Call<Item: Owned + Copy> =
   | abandon(Int, Int)
 
 // Makes a call, and returns the piece if it offers one. A refused range is ignored.
-fn make<Item: Owned + Copy>(edit buffer: SendBuffer<Item>, call: Call<Item>) -> Piece<Item>? {
+inline fn make<Item: Owned + Copy>(
+  edit buffer: SendBuffer<Item>,
+  call: Call<Item>,
+) -> Piece<Item>? {
   match call {
     :append(items) => buffer.append(items)
     :next(limit) => return buffer.next(limit)
@@ -100,6 +104,22 @@ pub fn only_append_changes_texts(edit buffer: SendBuffer<Text>, call: Call<Text>
   claim call is :append(_) or identical(buffer.appended(), (old buffer).appended())
 
   _ = make(edit buffer, call)
+}
+
+// No call panics, whatever range a peer reports, unless an append would take the stream past the
+// largest offset. The exception is SortedMap's own check that it can count its entries.
+pub fn no_call_panics(edit buffer: SendBuffer<u8>, call: Call<u8>, offset: Int) {
+  require if call is :append(items) { items.size <= Int.max_value() - buffer.end() }
+  claim never panics except [sorted.SortedMap.count_one_more]
+
+  _ = make(edit buffer, call)
+  _ = (
+    buffer.state(offset),
+    buffer.end(),
+    buffer.front(),
+    buffer.backlog(),
+    buffer.is_all_confirmed(),
+  )
 }
 
 // The buffer never stalls: until everything is confirmed, a loss report for the whole stream leaves
