@@ -62,6 +62,27 @@ fn fragmented_stream(ranges: Size, limit: Duration) -> Duration {
   })
 }
 
+// The first third of the stream is confirmed, and so is every other offset after it. The rest are
+// skips, which are in flight in the second third and waiting in the last. Each round offers one and
+// loses it, and confirms the first third again, as a cumulative report does.
+fn skipped_stream(ranges: Size, limit: Duration) -> Duration {
+  third = 2 * ranges
+  var buffer = SendBuffer<u8>.new()
+  buffer.append(List.filled(3 * third, u8('x')))
+  buffer.abandon(0, 3 * third)
+  _ = buffer.next(0)
+  buffer.confirm(0, third)
+  for offset in third..buffer.end() by 2 { buffer.confirm(offset, offset + 1) }
+  buffer.mark_lost(2 * third, 3 * third)
+
+  time(limit, () => {
+    skip = buffer.next(0) else panic("no skip was offered")
+    buffer.mark_lost(skip.start, skip.end)
+    buffer.confirm(0, third)
+    if buffer.backlog() != 2 * third - 1 { panic("the skips should still be in the backlog") }
+  })
+}
+
 fn scales<E>(name: Str, run: fn(Size, Duration) -> Duration fails E) -> Bool fails E {
   small = run(10, forever)
   limit = small * max_slowdown
@@ -73,5 +94,6 @@ fn scales<E>(name: Str, run: fn(Size, Duration) -> Duration fails E) -> Bool fai
 fn main() -> u8 {
   steady = scales("packets in flight", (size, limit) => steady_stream(size, limit))
   fragmented = scales("ranges in each state", (size, limit) => fragmented_stream(size, limit))
-  if steady and fragmented { 0 } else { 1 }
+  skipped = scales("skips in each state", (size, limit) => skipped_stream(size, limit))
+  if steady and fragmented and skipped { 0 } else { 1 }
 }
