@@ -83,17 +83,19 @@ fn skipped_stream(ranges: Size, limit: Duration) -> Duration {
   })
 }
 
-fn scales<E>(name: Str, run: fn(Size, Duration) -> Duration fails E) -> Bool fails E {
+fn scales<E>(name: Str, large_size: Size, run: fn(Size, Duration) -> Duration fails E) -> Bool
+    fails E {
   small = run(10, forever)
   limit = small * max_slowdown
-  large = run(20_000, limit)
-  Console.print("{name}: {small} with 10 and {large} with 20,000, where the limit is {limit}")
+  large = run(large_size, limit)
+  Console.print("{name}: {small} with 10 and {large} with {large_size}, where the limit is {limit}")
   large <= limit
 }
 
 fn main() -> u8 {
-  steady = scales("packets in flight", (size, limit) => steady_stream(size, limit))
-  fragmented = scales("ranges in each state", (size, limit) => fragmented_stream(size, limit))
-  skipped = scales("skips in each state", (size, limit) => skipped_stream(size, limit))
+  steady = scales("packets in flight", 20_000, (size, limit) => steady_stream(size, limit))
+  fragmented =
+    scales("ranges in each state", 200_000, (size, limit) => fragmented_stream(size, limit))
+  skipped = scales("skips in each state", 200_000, (size, limit) => skipped_stream(size, limit))
   if steady and fragmented and skipped { 0 } else { 1 }
 }
