@@ -9,6 +9,10 @@
   that nobody has received, so the whole report is refused, and nothing changes.
 - **What does the size limit measure?** It counts items, which are bytes in a byte stream. Items
   have no sizes of their own.
+- **Should abandoning make room for new items?** It releases the items, but their offsets count in
+  `backlog()` until the skip is confirmed, since a peer can split a skip into many ranges. So a live
+  stream that limits its backlog stops appending during a long outage, even if it abandons
+  everything. The alternative is a cap on ranges, which would have to refuse some valid reports.
 
 ## Rules that must always hold
 1. Every offset that I've appended is in exactly one state.
@@ -18,7 +22,7 @@
 5. Lost material is offered before new material, and no piece has more items than my limit.
 6. The stream never stalls: whatever is unsent, lost or abandoned gets offered.
 7. Items that I've abandoned are never offered again. Only their skip is.
-8. If I stop appending while the backlog is too large, no peer can make the buffer grow without limit.
+8. If I limit the backlog, no peer can make the buffer grow without limit.
 
 ## Other rules
 - A report names offsets and not transmissions. So a late loss report for an offset that has since

@@ -198,6 +198,16 @@ test "an abandoned stretch stays in the backlog until its skip is confirmed" {
   expect buffer.backlog() == 0
 }
 
+test "a timeout has to reach back before the front, where skips may be in flight" {
+  var buffer = having_sent("abcd")
+  buffer.abandon(0, 2)
+  expect drain(edit buffer, 10) == "0..2:skip"
+  buffer.mark_lost(buffer.front(), buffer.sent)
+  expect drain(edit buffer, 10) == "2:cd"
+  buffer.mark_lost(0, buffer.sent)
+  expect drain(edit buffer, 10) == "0..2:skip 2:cd"
+}
+
 test "items that turn out to have arrived need no skip" {
   var buffer = having_sent("abcd")
   buffer.abandon(0, 4)
