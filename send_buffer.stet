@@ -142,8 +142,8 @@ pub fn SendBuffer.front(self) -> Int {
   min(@unsent.lowest() else end, min(@in_flight.lowest() else end, @lost.lowest() else end))
 }
 
-// How many offsets there are from the first unconfirmed one to the end of the stream. The buffer
-// keeps nothing for any others, so to limit its memory, stop appending while this is too large.
+// How many offsets there are from the first unconfirmed one to the end of the stream. To limit the
+// buffer's memory, stop appending while this is too large.
 pub fn SendBuffer.backlog(self) -> Int {
   claim 0 <= result <= @end()
   claim every offset in 0..@end() - result { @state_at(offset) == :confirmed }
