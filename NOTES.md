@@ -1,18 +1,7 @@
 # Notes
 
 ## Open questions about the spec
-- **Can a skip be lost?** The spec only says that abandoned stretches are "reported as skips". A
-  receiver that misses a skip would wait at the gap for ever, so a skip is treated like any other
-  piece: it's offered again if it's reported lost, until it's confirmed. That adds two states,
-  `abandoned` and `skip_in_flight`, to the spec's four.
-- **What if a confirmation covers offsets that were never offered?** Believing it would free items
-  that nobody has received, so the whole report is refused, and nothing changes.
-- **What does the size limit measure?** It counts items, which are bytes in a byte stream. Items
-  have no sizes of their own.
-- **Should abandoning make room for new items?** It releases the items, but their offsets count in
-  `backlog()` until the skip is confirmed, since a peer can split a skip into many ranges. So a live
-  stream that limits its backlog stops appending during a long outage, even if it abandons
-  everything. The alternative is a cap on ranges, which would have to refuse some valid reports.
+None.
 
 ## Rules that must always hold
 1. Every offset that I've appended is in exactly one state.
@@ -22,11 +11,31 @@
 5. Lost material is offered before new material, and no piece has more items than my limit.
 6. The stream never stalls: whatever is unsent, lost or abandoned gets offered.
 7. Items that I've abandoned are never offered again. Only their skip is.
-8. If I limit the backlog, no peer can make the buffer grow without limit.
+8. If I limit the backlog, no peer can make the buffer grow without limit, however many
+   transmissions there have been.
+9. Reporting a transmission lost, or its expiry, never touches an offset that a later transmission
+   has taken over, or a confirmed one.
+10. Every offset in flight, item or skip, belongs to exactly one outstanding transmission, so expiry
+    alone keeps the stream from stalling.
 
 ## Other rules
-- A report names offsets and not transmissions. So a late loss report for an offset that has since
-  been resent, and isn't yet confirmed, has it offered once more.
+- A skip is resent until it's confirmed.
+- A confirmation that covers offsets which were never offered is refused whole.
+- The size limit counts items.
+- Abandoned offsets stay in the backlog until they're confirmed.
+- Each piece, items or skip, is a transmission with the next number, from 0. An offset in flight
+  belongs to the one that last offered it, until it's confirmed, lost or its item is abandoned. A
+  transmission is outstanding while any offset belongs to it.
+- A loss report by numbers takes just the offsets that belong to those transmissions. It's refused
+  if it's backward, or else if it reaches below 0 or past the count of transmissions.
+- A loss report by offsets takes whatever is in flight there. So a late one, for an offset that has
+  since been resent and isn't yet confirmed, has it offered once more.
+- The time starts at 0 and never goes back. Telling it changes no offset.
+- Expiry loses every outstanding transmission that's at least as old as the timeout, and counts each
+  once. A negative timeout is the caller's bug, as a negative limit is, so its type rules it out.
+- The oldest outstanding transmission is the lowest-numbered. Skips count as no items in flight.
+- A confirmation measures a round trip only if it confirms something new, and all that's new was in
+  flight as items, on their first transmission. It's the age of the newest of those transmissions.
 - A skip for offsets that were never sent waits for its turn in the stream, and can't be confirmed
   until it has been offered.
 - An empty range anywhere from 0 to the stream's end is accepted, and does nothing.
