@@ -8,6 +8,7 @@ pub module
 must only panic explicitly
 must terminate
 
+import ./private/flight { Flight, Offer }
 import ./private/range_set { RangeSet }
 import ./private/storage { Storage }
 
@@ -20,8 +21,9 @@ pub type State =
   | confirmed       // The receiver has its item or its skip. This is final.
 
 // What to transmit for the offsets start..end, of which there's at least one. It has its own copy
-// of the items, so it can be queued or kept while the buffer changes.
-pub data Piece<Item: Owned + Copy> { start: Int, end: Int, content: Content<Item> }
+// of the items, so it can be queued or kept while the buffer changes. Each piece is a transmission
+// with a number of its own, even if it's a resend.
+pub data Piece<Item: Owned + Copy> { number: Int, start: Int, end: Int, content: Content<Item> }
 
 // A skip tells the receiver to stop waiting for the piece's offsets. Report it as confirmed or lost
 // like any other piece.
@@ -41,17 +43,31 @@ BadRange is Shown {
   }
 }
 
+// Why a range of transmission numbers was refused.
+pub type BadNumbers = backward | no_such_transmission
+
+BadNumbers is Shown {
+  fn text(self) -> Text {
+    match self {
+      :backward => "the range of numbers ends before it starts"
+      :no_such_transmission => "the range has numbers that no transmission has had"
+    }
+  }
+}
+
 // There's a set for each state, so a report only visits the ranges that it changes. Confirmed
 // offsets are those that are in none of them, and take no room.
 pub type SendBuffer<Item: Owned + Copy> {
   storage: Storage<Item>,
   // Every offset below this has been offered at least once, and no other has.
   pub readonly sent: Int = 0,
+  // How many pieces have been offered, which is also the next one's number.
+  pub readonly transmissions: Int = 0,
   unsent: RangeSet = RangeSet.new(),
-  in_flight: RangeSet = RangeSet.new(),
+  in_flight: Flight = Flight.new(),
   lost: RangeSet = RangeSet.new(),
   abandoned: RangeSet = RangeSet.new(),
-  skip_in_flight: RangeSet = RangeSet.new(),
+  skip_in_flight: Flight = Flight.new(),
 }
   claim 0 <= @sent <= @storage.end
 
@@ -253,9 +269,11 @@ pub fn SendBuffer.next(edit self, limit: Size) -> Piece<Item>? {
 
   edit source = if @lost.is_empty() { @unsent } else { @lost }
   if @abandoned.first() is some(skip) and skip.start < (source.lowest() else @storage.end) {
-    @abandoned.move_to(edit @skip_in_flight, skip.start, skip.end)
+    number = take_number(edit @transmissions)
+    @abandoned.remove(skip.start, skip.end)
+    @skip_in_flight.add(skip.start, skip.end, Offer { number })
     @sent = max(@sent, skip.end)
-    return Piece { start: skip.start, end: skip.end, content: :skip }
+    return Piece { number, start: skip.start, end: skip.end, content: :skip }
   }
 
   waiting = try source.first()
@@ -263,9 +281,17 @@ pub fn SendBuffer.next(edit self, limit: Size) -> Piece<Item>? {
 
   start = waiting.start
   end = start + min(limit, waiting.end - start)
-  source.move_to(edit @in_flight, start, end)
+  number = take_number(edit @transmissions)
+  source.remove(start, end)
+  @in_flight.add(start, end, Offer { number })
   @sent = max(@sent, end)
-  Piece { start, end, content: :items(@storage.slice(start, end)) }
+  Piece { number, start, end, content: :items(@storage.slice(start, end)) }
+}
+
+fn take_number(edit count: Int) -> Int {
+  number = count
+  count = count.checked_add(1) else panic("no stream reaches 2^63 transmissions")
+  number
 }
 
 // Records that the receiver has start..end, even if it had been reported lost. The range needn't
@@ -312,6 +338,14 @@ pub fn SendBuffer.mark_lost(edit self, start: Int, end: Int) fails BadRange {
   @skip_in_flight.move_to(edit @abandoned, start, end)
 }
 
+// Records that the transmissions numbered start..end were lost. That takes just the offsets which
+// still belong to them, so a late or repeated report never causes a second resend.
+pub fn SendBuffer.mark_numbers_lost(edit self, start: Int, end: Int) fails BadNumbers {
+  if start > end { fail :backward }
+  if start < 0 or end > @transmissions { fail :no_such_transmission }
+  @lose_numbers(start, end)
+}
+
 // Gives up the items in start..end, whether or not they've been sent, so that a skip is offered in
 // their place. Offsets that are already confirmed or abandoned stay as they are.
 pub fn SendBuffer.abandon(edit self, start: Int, end: Int) fails BadRange {
@@ -332,6 +366,11 @@ pub fn SendBuffer.abandon(edit self, start: Int, end: Int) fails BadRange {
   @in_flight.move_to(edit @abandoned, start, end)
   @lost.move_to(edit @abandoned, start, end)
   @storage.release_before(@front())
+}
+
+fn SendBuffer.lose_numbers(edit self, start: Int, end: Int) {
+  @in_flight.move_numbers_to(edit @lost, start, end)
+  @skip_in_flight.move_numbers_to(edit @abandoned, start, end)
 }
 
 fn SendBuffer.check_range(self, start: Int, end: Int) fails BadRange {

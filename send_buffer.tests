@@ -214,3 +214,54 @@ test "items that turn out to have arrived need no skip" {
   buffer.confirm(0, 3)
   expect drain(edit buffer, 10) == "3..4:skip"
 }
+
+// Takes one piece, and describes it as in "#2 0:abc" or "#3 3..5:skip".
+fn take_piece(edit buffer: SendBuffer<u8>, limit: Size) -> Text {
+  piece = buffer.next(limit) else return "nothing"
+  match piece.content {
+    :items(items) => "#{piece.number} {piece.start}:{items.utf8_lossy()}"
+    :skip => "#{piece.number} {piece.start}..{piece.end}:skip"
+  }
+}
+
+fn offsets_in(buffer: SendBuffer<u8>, state: State) -> List<Int> {
+  List.filled_by(buffer.end(), offset => offset).filter(offset => buffer.state(offset) == state)
+}
+
+test "a stale report by number leaves the resend alone, and one by offsets takes it" {
+  var buffer = holding("abcdefghij")
+  expect take_piece(edit buffer, 5) == "#0 0:abcde"
+  expect take_piece(edit buffer, 5) == "#1 5:fghij"
+  expect take_piece(edit buffer, 5) == "nothing"
+  buffer.mark_numbers_lost(0, 1)
+  expect take_piece(edit buffer, 5) == "#2 0:abcde"
+  buffer.mark_numbers_lost(0, 1)
+  expect take_piece(edit buffer, 5) == "nothing"
+  buffer.mark_lost(0, 5)
+  expect take_piece(edit buffer, 5) == "#3 0:abcde"
+}
+
+test "a split transmission is lost whole, and lost stretches of different ones join" {
+  var buffer = holding("abcdefghijkl")
+  expect drain(edit buffer, 4) == "0:abcd 4:efgh 8:ijkl"
+  buffer.confirm(1, 2)
+  buffer.mark_numbers_lost(0, 2)
+  expect take_piece(edit buffer, 10) == "#3 0:a"
+  expect take_piece(edit buffer, 10) == "#4 2:cdefgh"
+  buffer.mark_numbers_lost(0, 4)
+  expect offsets_in(buffer, :lost) == [0, 8, 9, 10, 11]
+}
+
+test "a bad range of numbers is refused, says why, and changes nothing" {
+  var buffer = holding("abcdefgh")
+  expect drain(edit buffer, 4) == "0:abcd 4:efgh"
+  expect buffer.mark_numbers_lost(0, 3) fails :no_such_transmission
+  expect buffer.mark_numbers_lost(-1, 1) fails :no_such_transmission
+  expect buffer.mark_numbers_lost(3, 3) fails :no_such_transmission
+  expect buffer.mark_numbers_lost(2, 1) fails :backward
+  expect buffer.mark_numbers_lost(Int.max_value(), Int.min_value()) fails :backward
+  buffer.mark_numbers_lost(2, 2)
+  expect buffer.next(10) is none
+  expect "{BadNumbers.backward}" == "the range of numbers ends before it starts"
+  expect "{BadNumbers.no_such_transmission}" == "the range has numbers that no transmission has had"
+}

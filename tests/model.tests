@@ -1,8 +1,20 @@
 // Compares the package with a model that keeps a state for each offset, and never frees anything.
 import random
-import send_buffer { BadRange, Piece, SendBuffer, State }
+import send_buffer { BadNumbers, BadRange, Piece, SendBuffer, State }
 
-type Model { items: List<Int> = [], states: List<State> = [], offered: Set<Int> = Set() }
+type Model {
+  items: List<Int> = [],
+  states: List<State> = [],
+  // For each offset that has been offered, the number of every transmission that offered it.
+  offered: Map<Int, List<Int>> = Map(),
+  transmissions: Int = 0,
+}
+
+// The number of the transmission that an offset belongs to.
+fn Model.owner(self, at: Int) -> Int? {
+  if @states[at] is not :in_flight | :skip_in_flight { return none }
+  @offered[at].last()
+}
 
 fn Model.append(edit self, items: [Int]) {
   @items.extend(items)
@@ -26,15 +38,17 @@ fn Model.next(edit self, limit: Size) -> Piece<Int>? {
   start = try @most_urgent()
   state = @states[start]
   is_skip = state == :abandoned
+  number = @transmissions
   var end = start
   while @states.get(end) == state and (is_skip or end - start < limit) {
     @states[end] = if is_skip { :skip_in_flight } else { :in_flight }
-    @offered.add(end)
+    @offered.get_or_insert(end, []).push(number)
     end += 1
   }
 
   if end == start { return none }
-  Piece { start, end, content: if is_skip { :skip } else { :items(@items[start..end]) } }
+  @transmissions += 1
+  Piece { number, start, end, content: if is_skip { :skip } else { :items(@items[start..end]) } }
 }
 
 fn needs_item(state: State) -> Bool { state is :unsent | :in_flight | :lost }
@@ -65,6 +79,21 @@ fn Model.report(edit self, report: Report, start: Int, end: Int) -> BadRange? {
   none
 }
 
+fn Model.lose_numbers(edit self, start: Int, end: Int) -> BadNumbers? {
+  if end < start { return :backward }
+  if start < 0 or end > @transmissions { return :no_such_transmission }
+  for at in 0..@states.size {
+    if @owner(at) is some(number) and start <= number < end { _ = @report(:lose, at, at + 1) }
+  }
+
+  none
+}
+
+fn numbers_refusal(edit buffer: SendBuffer<Int>, start: Int, end: Int) -> BadNumbers? {
+  buffer.mark_numbers_lost(start, end) catch reason { return reason }
+  none
+}
+
 fn refusal(edit buffer: SendBuffer<Int>, report: Report, start: Int, end: Int) -> BadRange? {
   match report {
     :confirm => buffer.confirm(start, end) catch reason { return reason }
@@ -80,7 +109,15 @@ type Count = Int where 0 <= it <= 12
 // A report gives how far before the stream's end it starts, and its length. That keeps reports
 // where the action is as the stream grows. Some are backward, or outside the stream.
 type Distance = Int where -1 <= it <= 40
-type Step = append(Count) | next(Count) | report(Report, Distance, Distance)
+
+// The same goes for a range of numbers, which is measured back from the count of transmissions.
+type Span = Int where -1 <= it <= 12
+
+type Step =
+  | append(Count)
+  | next(Count)
+  | report(Report, Distance, Distance)
+  | lose_numbers(Span, Span)
 
 fn compare(steps: [Step]) {
   var buffer = SendBuffer<Int>.new(), model = Model {}
@@ -97,10 +134,16 @@ fn compare(steps: [Step]) {
         end = start + length
         expect refusal(edit buffer, report, start, end) == model.report(report, start, end)
       }
+      :lose_numbers(distance, length) => {
+        start = model.transmissions - distance
+        end = start + length
+        expect numbers_refusal(edit buffer, start, end) == model.lose_numbers(start, end)
+      }
     }
 
     for at in -1..=model.states.size { expect buffer.state(at) == model.states.get(at) }
     expect buffer.end() == model.items.size and buffer.sent == model.offered.size
+    expect buffer.transmissions == model.transmissions
     expect buffer.front() == (model.states.find_where(needs_item) else model.items.size)
     unconfirmed = model.states.find_where(state => state != :confirmed) else model.items.size
     expect buffer.backlog() == model.items.size - unconfirmed
@@ -118,11 +161,12 @@ test "it agrees with the model on long runs" {
 }
 
 fn random_step(edit rng: random.Rng) -> Step {
-  match rng.below(11) {
+  match rng.below(13) {
     0 => :append(rng.below(13))
     1..=4 => :next(rng.below(6))
     5..=6 => :report(:confirm, rng.below(41), rng.below(9))
     7 => :report(:abandon, rng.below(41), rng.below(5))
-    else => :report(:lose, rng.below(41), rng.below(9))
+    8..=10 => :report(:lose, rng.below(41), rng.below(9))
+    else => :lose_numbers(rng.below(13), rng.below(4))
   }
 }
