@@ -29,6 +29,12 @@ pub data Piece<Item: Owned + Copy> { number: Int, start: Int, end: Int, content:
 // like any other piece.
 pub type Content<Item: Owned + Copy> = items(List<Item>) | skip
 
+// A piece's number, and the time when it was offered.
+pub data Transmission { number: Int, time: Int }
+
+// It's in the same units as the time.
+pub type Timeout = Int where it >= 0
+
 // Why a range was refused. Ranges often come from the other end of the link, so a bad one is a
 // failure and not a panic, and it changes nothing.
 pub type BadRange = backward | outside_stream | not_sent
@@ -55,6 +61,13 @@ BadNumbers is Shown {
   }
 }
 
+// The refusal of a time that's before the buffer's present one.
+pub data EarlierTime { time: Int, now: Int }
+
+EarlierTime is Shown {
+  fn text(self) -> Text { "the time {@time} is before the present time, {@now}" }
+}
+
 // There's a set for each state, so a report only visits the ranges that it changes. Confirmed
 // offsets are those that are in none of them, and take no room.
 pub type SendBuffer<Item: Owned + Copy> {
@@ -63,6 +76,8 @@ pub type SendBuffer<Item: Owned + Copy> {
   pub readonly sent: Int = 0,
   // How many pieces have been offered, which is also the next one's number.
   pub readonly transmissions: Int = 0,
+  // The latest time that the sender has told, in its own units.
+  pub readonly now: Int = 0,
   unsent: RangeSet = RangeSet.new(),
   in_flight: Flight = Flight.new(),
   lost: RangeSet = RangeSet.new(),
@@ -196,6 +211,24 @@ pub fn SendBuffer.is_all_confirmed(self) -> Bool {
   @front() == @end() and @abandoned.is_empty() and @skip_in_flight.is_empty()
 }
 
+// Returns the lowest-numbered transmission that any offset still belongs to. It's the first that
+// will expire, so one timer serves the whole stream.
+pub fn SendBuffer.oldest(self) -> Transmission? {
+  offer = try lower_numbered(@in_flight.oldest(), @skip_in_flight.oldest())
+  Transmission { number: offer.number, time: offer.time }
+}
+
+fn lower_numbered(a: Offer?, b: Offer?) -> Offer? {
+  if a is some(first) and b is some(second) and second.number < first.number { b } else { a else b }
+}
+
+// Tells the buffer the time, which is what later pieces are stamped with, and what ages are
+// measured from. It changes no offset, since nothing expires until you call `expire`.
+pub fn SendBuffer.set_time(edit self, time: Int) fails EarlierTime {
+  if time < @now { fail EarlierTime { time, now: @now } }
+  @now = time
+}
+
 // Copies items to the end of the stream.
 pub fn SendBuffer.append(edit self, items: [Item]) {
   claim identical(@appended(), (old self).appended() + items)
@@ -271,7 +304,7 @@ pub fn SendBuffer.next(edit self, limit: Size) -> Piece<Item>? {
   if @abandoned.first() is some(skip) and skip.start < (source.lowest() else @storage.end) {
     number = take_number(edit @transmissions)
     @abandoned.remove(skip.start, skip.end)
-    @skip_in_flight.add(skip.start, skip.end, Offer { number })
+    @skip_in_flight.add(skip.start, skip.end, Offer { number, time: @now })
     @sent = max(@sent, skip.end)
     return Piece { number, start: skip.start, end: skip.end, content: :skip }
   }
@@ -283,7 +316,7 @@ pub fn SendBuffer.next(edit self, limit: Size) -> Piece<Item>? {
   end = start + min(limit, waiting.end - start)
   number = take_number(edit @transmissions)
   source.remove(start, end)
-  @in_flight.add(start, end, Offer { number })
+  @in_flight.add(start, end, Offer { number, time: @now })
   @sent = max(@sent, end)
   Piece { number, start, end, content: :items(@storage.slice(start, end)) }
 }
@@ -344,6 +377,20 @@ pub fn SendBuffer.mark_numbers_lost(edit self, start: Int, end: Int) fails BadNu
   if start > end { fail :backward }
   if start < 0 or end > @transmissions { fail :no_such_transmission }
   @lose_numbers(start, end)
+}
+
+// Records that every outstanding transmission that's at least this old was lost. Returns how many
+// there were.
+pub fn SendBuffer.expire(edit self, timeout: Timeout) -> ignorable Int {
+  var count = 0
+
+  // Time never goes back, so once the oldest is too young, so are the rest.
+  while @oldest() is some(oldest) and @now - oldest.time >= timeout {
+    @lose_numbers(oldest.number, oldest.number + 1)
+    count += 1
+  }
+
+  count
 }
 
 // Gives up the items in start..end, whether or not they've been sent, so that a skip is offered in

@@ -250,6 +250,7 @@ test "a split transmission is lost whole, and lost stretches of different ones j
   expect take_piece(edit buffer, 10) == "#4 2:cdefgh"
   buffer.mark_numbers_lost(0, 4)
   expect offsets_in(buffer, :lost) == [0, 8, 9, 10, 11]
+  expect buffer.oldest()?.number == 4
 }
 
 test "a bad range of numbers is refused, says why, and changes nothing" {
@@ -264,4 +265,65 @@ test "a bad range of numbers is refused, says why, and changes nothing" {
   expect buffer.next(10) is none
   expect "{BadNumbers.backward}" == "the range of numbers ends before it starts"
   expect "{BadNumbers.no_such_transmission}" == "the range has numbers that no transmission has had"
+}
+
+test "a transmission expires once it's as old as the timeout" {
+  var buffer = holding("abcdefgh")
+  buffer.set_time(10)
+  expect take_piece(edit buffer, 4) == "#0 0:abcd"
+  buffer.set_time(20)
+  expect take_piece(edit buffer, 4) == "#1 4:efgh"
+  buffer.set_time(39)
+  expect buffer.expire(30) == 0
+  buffer.set_time(40)
+  expect buffer.expire(30) == 1
+  expect buffer.oldest() == Transmission { number: 1, time: 20 }
+  expect take_piece(edit buffer, 4) == "#2 0:abcd"
+  buffer.set_time(50)
+  expect buffer.expire(30) == 1
+  expect offsets_in(buffer, :lost) == [4, 5, 6, 7]
+  expect buffer.oldest() == Transmission { number: 2, time: 40 }
+}
+
+test "a skip is a transmission of its own, and expires like any other" {
+  var buffer = having_sent("abcdef")
+  buffer.abandon(2, 4)
+  buffer.set_time(5)
+  expect take_piece(edit buffer, 6) == "#1 2..4:skip"
+  buffer.mark_numbers_lost(0, 1)
+  expect offsets_in(buffer, :lost) == [0, 1, 4, 5] and offsets_in(buffer, :skip_in_flight) == [2, 3]
+  expect buffer.oldest() == Transmission { number: 1, time: 5 }
+  buffer.confirm(0, 2)
+  buffer.confirm(4, 6)
+  buffer.set_time(15)
+  expect buffer.expire(10) == 1
+  expect take_piece(edit buffer, 0) == "#2 2..4:skip"
+  buffer.confirm(2, 4)
+  expect buffer.oldest() is none and buffer.is_all_confirmed()
+}
+
+test "refusals change nothing, and expiry counts a split transmission once" {
+  var buffer = holding("abcdefgh")
+  buffer.set_time(7)
+  expect drain(edit buffer, 4) == "0:abcd 4:efgh"
+  buffer.confirm(1, 2)
+  expect buffer.mark_numbers_lost(0, 3) fails :no_such_transmission
+  expect buffer.mark_numbers_lost(-1, 1) fails :no_such_transmission
+  expect buffer.mark_numbers_lost(2, 1) fails :backward
+  expect buffer.set_time(6) fails EarlierTime { time: 6, now: 7 }
+  expect buffer.now == 7
+  buffer.mark_numbers_lost(2, 2)
+  buffer.set_time(7)
+  expect buffer.expire(0) == 2
+  expect offsets_in(buffer, :lost) == [0, 2, 3, 4, 5, 6, 7]
+  expect "{EarlierTime { time: 6, now: 7 }}" == "the time 6 is before the present time, 7"
+}
+
+test "times and timeouts can be as large as an Int" {
+  var buffer = having_sent("ab")
+  expect buffer.set_time(each(-1, Int.min_value())) fails EarlierTime { .. }
+  buffer.set_time(Int.max_value() - 1)
+  expect buffer.expire(Int.max_value()) == 0
+  buffer.set_time(Int.max_value())
+  expect buffer.expire(Int.max_value()) == 1
 }

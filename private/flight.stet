@@ -7,7 +7,7 @@ import sorted { SortedMap }
 import ./range_set { RangeSet }
 
 // What's known of the transmission that offered an offset.
-pub data Offer { number: Int }
+pub data Offer { number: Int, time: Int }
 
 // A piece starts as one stretch, which reports may then shorten or split.
 data Stretch { start: Int, end: Int, offer: Offer }
@@ -37,6 +37,9 @@ pub fn Flight.has(self, offset: Int) -> Bool {
 }
 
 pub fn Flight.lowest(self) -> Int? { @by_end.first()?.value.start }
+
+// Returns the offer with the lowest number.
+pub fn Flight.oldest(self) -> Offer? { @first_numbered(0)?.offer }
 
 // Adds the offsets in start..end, none of which may be in the set already.
 pub fn Flight.add(edit self, start: Int, end: Int, offer: Offer) {

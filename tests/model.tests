@@ -1,19 +1,30 @@
 // Compares the package with a model that keeps a state for each offset, and never frees anything.
 import random
-import send_buffer { BadNumbers, BadRange, Piece, SendBuffer, State }
+import send_buffer { BadNumbers, BadRange, Piece, SendBuffer, State, Transmission }
 
 type Model {
   items: List<Int> = [],
   states: List<State> = [],
   // For each offset that has been offered, the number of every transmission that offered it.
   offered: Map<Int, List<Int>> = Map(),
-  transmissions: Int = 0,
+  // When each transmission was offered.
+  times: List<Int> = [],
+  now: Int = 0,
 }
 
 // The number of the transmission that an offset belongs to.
 fn Model.owner(self, at: Int) -> Int? {
   if @states[at] is not :in_flight | :skip_in_flight { return none }
   @offered[at].last()
+}
+
+fn Model.outstanding(self) -> List<Transmission> {
+  var owners = Set<Int>()
+  for at in 0..@states.size {
+    if @owner(at) is some(number) { owners.add(number) }
+  }
+
+  owners.keys().sorted().map(number => Transmission { number, time: @times[number] })
 }
 
 fn Model.append(edit self, items: [Int]) {
@@ -38,7 +49,7 @@ fn Model.next(edit self, limit: Size) -> Piece<Int>? {
   start = try @most_urgent()
   state = @states[start]
   is_skip = state == :abandoned
-  number = @transmissions
+  number = @times.size
   var end = start
   while @states.get(end) == state and (is_skip or end - start < limit) {
     @states[end] = if is_skip { :skip_in_flight } else { :in_flight }
@@ -47,7 +58,7 @@ fn Model.next(edit self, limit: Size) -> Piece<Int>? {
   }
 
   if end == start { return none }
-  @transmissions += 1
+  @times.push(@now)
   Piece { number, start, end, content: if is_skip { :skip } else { :items(@items[start..end]) } }
 }
 
@@ -81,12 +92,23 @@ fn Model.report(edit self, report: Report, start: Int, end: Int) -> BadRange? {
 
 fn Model.lose_numbers(edit self, start: Int, end: Int) -> BadNumbers? {
   if end < start { return :backward }
-  if start < 0 or end > @transmissions { return :no_such_transmission }
+  if start < 0 or end > @times.size { return :no_such_transmission }
   for at in 0..@states.size {
     if @owner(at) is some(number) and start <= number < end { _ = @report(:lose, at, at + 1) }
   }
 
   none
+}
+
+fn Model.expire(edit self, timeout: Int) -> Int {
+  expired = @outstanding().filter(sent => @now - sent.time >= timeout)
+  for sent in expired { _ = @lose_numbers(sent.number, sent.number + 1) }
+  expired.size
+}
+
+fn accepts_time(edit buffer: SendBuffer<Int>, time: Int) -> Bool {
+  buffer.set_time(time) catch _ { return false }
+  true
 }
 
 fn numbers_refusal(edit buffer: SendBuffer<Int>, start: Int, end: Int) -> BadNumbers? {
@@ -118,6 +140,8 @@ type Step =
   | next(Count)
   | report(Report, Distance, Distance)
   | lose_numbers(Span, Span)
+  | wait(Span)
+  | expire(Count)
 
 fn compare(steps: [Step]) {
   var buffer = SendBuffer<Int>.new(), model = Model {}
@@ -135,15 +159,21 @@ fn compare(steps: [Step]) {
         expect refusal(edit buffer, report, start, end) == model.report(report, start, end)
       }
       :lose_numbers(distance, length) => {
-        start = model.transmissions - distance
+        start = model.times.size - distance
         end = start + length
         expect numbers_refusal(edit buffer, start, end) == model.lose_numbers(start, end)
       }
+      :wait(span) => {
+        expect accepts_time(edit buffer, model.now + span) == (span >= 0)
+        if span >= 0 { model.now += span }
+      }
+      :expire(timeout) => expect buffer.expire(timeout) == model.expire(timeout)
     }
 
     for at in -1..=model.states.size { expect buffer.state(at) == model.states.get(at) }
     expect buffer.end() == model.items.size and buffer.sent == model.offered.size
-    expect buffer.transmissions == model.transmissions
+    expect buffer.transmissions == model.times.size and buffer.now == model.now
+    expect buffer.oldest() == model.outstanding().first()
     expect buffer.front() == (model.states.find_where(needs_item) else model.items.size)
     unconfirmed = model.states.find_where(state => state != :confirmed) else model.items.size
     expect buffer.backlog() == model.items.size - unconfirmed
@@ -157,16 +187,18 @@ test "it agrees with the model on any steps" (steps: List<Step>) { compare(steps
 // reports are mostly small and valid, which breaks the stream into many ranges.
 test "it agrees with the model on long runs" {
   var rng = random.new(each(0..20))
-  compare(List.filled_by(300, _ => random_step(edit rng)))
+  compare(List.filled_by(500, _ => random_step(edit rng)))
 }
 
 fn random_step(edit rng: random.Rng) -> Step {
-  match rng.below(13) {
+  match rng.below(17) {
     0 => :append(rng.below(13))
     1..=4 => :next(rng.below(6))
     5..=6 => :report(:confirm, rng.below(41), rng.below(9))
     7 => :report(:abandon, rng.below(41), rng.below(5))
     8..=10 => :report(:lose, rng.below(41), rng.below(9))
-    else => :lose_numbers(rng.below(13), rng.below(4))
+    11..=12 => :lose_numbers(rng.below(13), rng.below(4))
+    13..=15 => :wait(rng.below(4) - 1)
+    else => :expire(rng.below(13))
   }
 }
