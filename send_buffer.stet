@@ -211,6 +211,10 @@ pub fn SendBuffer.is_all_confirmed(self) -> Bool {
   @front() == @end() and @abandoned.is_empty() and @skip_in_flight.is_empty()
 }
 
+// How many items have been offered with no news of them, for congestion control. Skips count as
+// none.
+pub fn SendBuffer.items_in_flight(self) -> Int { @in_flight.size }
+
 // Returns the lowest-numbered transmission that any offset still belongs to. It's the first that
 // will expire, so one timer serves the whole stream.
 pub fn SendBuffer.oldest(self) -> Transmission? {

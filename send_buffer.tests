@@ -236,7 +236,7 @@ test "a stale report by number leaves the resend alone, and one by offsets takes
   buffer.mark_numbers_lost(0, 1)
   expect take_piece(edit buffer, 5) == "#2 0:abcde"
   buffer.mark_numbers_lost(0, 1)
-  expect take_piece(edit buffer, 5) == "nothing"
+  expect take_piece(edit buffer, 5) == "nothing" and buffer.items_in_flight() == 10
   buffer.mark_lost(0, 5)
   expect take_piece(edit buffer, 5) == "#3 0:abcde"
 }
@@ -246,11 +246,12 @@ test "a split transmission is lost whole, and lost stretches of different ones j
   expect drain(edit buffer, 4) == "0:abcd 4:efgh 8:ijkl"
   buffer.confirm(1, 2)
   buffer.mark_numbers_lost(0, 2)
+  expect buffer.items_in_flight() == 4
   expect take_piece(edit buffer, 10) == "#3 0:a"
   expect take_piece(edit buffer, 10) == "#4 2:cdefgh"
   buffer.mark_numbers_lost(0, 4)
   expect offsets_in(buffer, :lost) == [0, 8, 9, 10, 11]
-  expect buffer.oldest()?.number == 4
+  expect buffer.oldest()?.number == 4 and buffer.items_in_flight() == 6
 }
 
 test "a bad range of numbers is refused, says why, and changes nothing" {
@@ -288,11 +289,12 @@ test "a transmission expires once it's as old as the timeout" {
 test "a skip is a transmission of its own, and expires like any other" {
   var buffer = having_sent("abcdef")
   buffer.abandon(2, 4)
+  expect buffer.items_in_flight() == 4
   buffer.set_time(5)
-  expect take_piece(edit buffer, 6) == "#1 2..4:skip"
+  expect take_piece(edit buffer, 6) == "#1 2..4:skip" and buffer.items_in_flight() == 4
   buffer.mark_numbers_lost(0, 1)
   expect offsets_in(buffer, :lost) == [0, 1, 4, 5] and offsets_in(buffer, :skip_in_flight) == [2, 3]
-  expect buffer.oldest() == Transmission { number: 1, time: 5 }
+  expect buffer.oldest() == Transmission { number: 1, time: 5 } and buffer.items_in_flight() == 0
   buffer.confirm(0, 2)
   buffer.confirm(4, 6)
   buffer.set_time(15)
@@ -314,6 +316,7 @@ test "refusals change nothing, and expiry counts a split transmission once" {
   expect buffer.now == 7
   buffer.mark_numbers_lost(2, 2)
   buffer.set_time(7)
+  expect buffer.items_in_flight() == 7
   expect buffer.expire(0) == 2
   expect offsets_in(buffer, :lost) == [0, 2, 3, 4, 5, 6, 7]
   expect "{EarlierTime { time: 6, now: 7 }}" == "the time 6 is before the present time, 7"

@@ -13,6 +13,8 @@ pub data Offer { number: Int, time: Int }
 data Stretch { start: Int, end: Int, offer: Offer }
 
 pub type Flight {
+  // How many offsets are in the set.
+  pub readonly size: Int = 0,
   // As in a RangeSet, a single search finds the stretch that holds an offset, or else the next one.
   by_end: SortedMap<Int, Stretch> = SortedMap.new(),
   // The number and the end of each stretch.
@@ -45,6 +47,7 @@ pub fn Flight.oldest(self) -> Offer? { @first_numbered(0)?.offer }
 pub fn Flight.add(edit self, start: Int, end: Int, offer: Offer) {
   _ = @by_end.put(end, Stretch { start, end, offer })
   _ = @by_number.put((offer.number, end), ())
+  @size += end - start
 }
 
 // Removes whichever offsets in start..end are in the set.
@@ -84,6 +87,7 @@ fn Flight.first_numbered(self, number: Int) -> Stretch? {
 fn Flight.delete(edit self, stretch: Stretch) {
   _ = @by_end.remove(stretch.end)
   _ = @by_number.remove((stretch.offer.number, stretch.end))
+  @size -= stretch.end - stretch.start
 }
 
 // Finds the lowest stretch that overlaps start..end, and removes and returns the part that does.

@@ -174,6 +174,7 @@ fn compare(steps: [Step]) {
     expect buffer.end() == model.items.size and buffer.sent == model.offered.size
     expect buffer.transmissions == model.times.size and buffer.now == model.now
     expect buffer.oldest() == model.outstanding().first()
+    expect buffer.items_in_flight() == model.states.count(state => state == :in_flight)
     expect buffer.front() == (model.states.find_where(needs_item) else model.items.size)
     unconfirmed = model.states.find_where(state => state != :confirmed) else model.items.size
     expect buffer.backlog() == model.items.size - unconfirmed
