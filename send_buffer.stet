@@ -307,8 +307,9 @@ pub fn SendBuffer.next(edit self, limit: Size) -> Piece<Item>? {
   edit source = if @lost.is_empty() { @unsent } else { @lost }
   if @abandoned.first() is some(skip) and skip.start < (source.lowest() else @storage.end) {
     number = take_number(edit @transmissions)
+    offer = Offer { number, time: @now, is_resend: skip.start < @sent }
     @abandoned.remove(skip.start, skip.end)
-    @skip_in_flight.add(skip.start, skip.end, Offer { number, time: @now })
+    @skip_in_flight.add(skip.start, skip.end, offer)
     @sent = max(@sent, skip.end)
     return Piece { number, start: skip.start, end: skip.end, content: :skip }
   }
@@ -320,7 +321,7 @@ pub fn SendBuffer.next(edit self, limit: Size) -> Piece<Item>? {
   end = start + min(limit, waiting.end - start)
   number = take_number(edit @transmissions)
   source.remove(start, end)
-  @in_flight.add(start, end, Offer { number, time: @now })
+  @in_flight.add(start, end, Offer { number, time: @now, is_resend: start < @sent })
   @sent = max(@sent, end)
   Piece { number, start, end, content: :items(@storage.slice(start, end)) }
 }
@@ -333,7 +334,11 @@ fn take_number(edit count: Int) -> Int {
 
 // Records that the receiver has start..end, even if it had been reported lost. The range needn't
 // match any piece, and may overlap earlier reports.
-pub fn SendBuffer.confirm(edit self, start: Int, end: Int) fails BadRange {
+//
+// Returns the round trip that this measures, which is the age of the newest transmission that it
+// confirms. There's only one if something is newly confirmed, and all of that was in flight as
+// items, on their first transmission. Otherwise there's no telling what the receiver was answering.
+pub fn SendBuffer.confirm(edit self, start: Int, end: Int) -> ignorable Int? fails BadRange {
   claim succeeds == (0 <= start <= end <= @end() and (start == end or end <= @sent))
   claim (fails :backward) == (start > end)
   claim (fails :not_sent) == (0 <= start < end <= @end() and end > @sent)
@@ -348,11 +353,14 @@ pub fn SendBuffer.confirm(edit self, start: Int, end: Int) fails BadRange {
   // Believing this would drop items that nobody has received.
   if start < end and end > @sent { fail :not_sent }
 
-  @in_flight.remove(start, end)
-  @lost.remove(start, end)
-  @abandoned.remove(start, end)
-  @skip_in_flight.remove(start, end)
+  items = @in_flight.remove(start, end)
+  had_lost = @lost.remove(start, end)
+  had_abandoned = @abandoned.remove(start, end)
+  had_skip = @skip_in_flight.remove(start, end).latest_time is not none
   @storage.release_before(@front())
+
+  if items.has_resend or had_lost or had_abandoned or had_skip { return none }
+  items.latest_time.map(time => @now - time)
 }
 
 // Records that whatever is in flight in start..end has to be offered again. The range's other

@@ -295,12 +295,11 @@ test "a skip is a transmission of its own, and expires like any other" {
   buffer.mark_numbers_lost(0, 1)
   expect offsets_in(buffer, :lost) == [0, 1, 4, 5] and offsets_in(buffer, :skip_in_flight) == [2, 3]
   expect buffer.oldest() == Transmission { number: 1, time: 5 } and buffer.items_in_flight() == 0
-  buffer.confirm(0, 2)
-  buffer.confirm(4, 6)
+  expect buffer.confirm(0, 2) is none and buffer.confirm(4, 6) is none
   buffer.set_time(15)
   expect buffer.expire(10) == 1
   expect take_piece(edit buffer, 0) == "#2 2..4:skip"
-  buffer.confirm(2, 4)
+  expect buffer.confirm(2, 4) is none
   expect buffer.oldest() is none and buffer.is_all_confirmed()
 }
 
@@ -329,4 +328,41 @@ test "times and timeouts can be as large as an Int" {
   expect buffer.expire(Int.max_value()) == 0
   buffer.set_time(Int.max_value())
   expect buffer.expire(Int.max_value()) == 1
+}
+
+test "a round trip is the age of the newest transmission that's newly confirmed" {
+  var buffer = holding("abcdefghijklmnop")
+  for time in [0, 10, 20, 30] {
+    buffer.set_time(time)
+    _ = buffer.next(4)
+  }
+
+  buffer.set_time(40)
+  expect buffer.confirm(0, 6) == 30
+  expect buffer.confirm(0, 6) is none
+  buffer.mark_numbers_lost(1, 2)
+  expect take_piece(edit buffer, 4) == "#4 6:gh"
+  buffer.set_time(70)
+  expect buffer.confirm(0, 12) is none
+  buffer.set_time(75)
+  expect buffer.confirm(0, 16) == 45
+}
+
+test "one new offset that isn't on its first flight as an item spoils a round trip" {
+  var buffer = having_sent("abc")
+  if each(false, true) { buffer.mark_lost(1, 2) } else { buffer.abandon(1, 2) }
+  if each(false, true) { _ = buffer.next(1) }
+  buffer.set_time(9)
+
+  // Once it has been confirmed, it isn't new.
+  is_confirmed_first = each(false, true)
+  if is_confirmed_first { expect buffer.confirm(1, 2) is none }
+  expect buffer.confirm(0, 3) == if is_confirmed_first { 9 } else { none }
+}
+
+test "a skip measures no round trip, even on its first transmission" {
+  var buffer = holding("ab")
+  buffer.abandon(1, 2)
+  expect drain(edit buffer, 1) == "0:a 1..2:skip"
+  expect buffer.confirm(each(0, 1), 2) is none
 }

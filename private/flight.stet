@@ -6,8 +6,12 @@
 import sorted { SortedMap }
 import ./range_set { RangeSet }
 
-// What's known of the transmission that offered an offset.
-pub data Offer { number: Int, time: Int }
+// What's known of the transmission that offered an offset. It's a resend if it starts at an offset
+// that had been offered before.
+pub data Offer { number: Int, time: Int, is_resend: Bool }
+
+// Sums up the offers of the offsets that were removed. There's no time if there were none.
+pub data Removed { latest_time: Int? = none, has_resend: Bool = false }
 
 // A piece starts as one stretch, which reports may then shorten or split.
 data Stretch { start: Int, end: Int, offer: Offer }
@@ -51,9 +55,15 @@ pub fn Flight.add(edit self, start: Int, end: Int, offer: Offer) {
 }
 
 // Removes whichever offsets in start..end are in the set.
-pub fn Flight.remove(edit self, start: Int, end: Int) {
-  var from = start
-  while @cut_first(from, end) is some(part) { from = part.end }
+pub fn Flight.remove(edit self, start: Int, end: Int) -> Removed {
+  var from = start, removed = Removed {}
+  while @cut_first(from, end) is some(part) {
+    removed.latest_time = max(part.offer.time, removed.latest_time else part.offer.time)
+    if part.offer.is_resend { removed.has_resend = true }
+    from = part.end
+  }
+
+  removed
 }
 
 // Moves whichever offsets in start..end are in the set to another one.

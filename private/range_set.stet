@@ -102,8 +102,8 @@ pub fn RangeSet.add(edit self, start: Int, end: Int) {
   _ = @start_by_end.put(high, low)
 }
 
-// Removes whichever offsets in start..end are in the set.
-pub fn RangeSet.remove(edit self, start: Int, end: Int) {
+// Removes whichever offsets in start..end are in the set, and returns whether there were any.
+pub fn RangeSet.remove(edit self, start: Int, end: Int) -> ignorable Bool {
   claim every offset: Int {
     @holds(offset) == ((old self).holds(offset) and not (start <= offset < end))
   }
@@ -117,6 +117,8 @@ pub fn RangeSet.remove(edit self, start: Int, end: Int) {
 
     from = part.end
   }
+
+  from > start
 }
 
 // Moves whichever offsets in start..end are in the set to another one.

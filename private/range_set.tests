@@ -46,7 +46,7 @@ test "it agrees with a flag for each offset" (steps: List<Step>) {
         for at in start..end { flags[at] = true }
       }
       :remove(start, end) => {
-        set.remove(start, end)
+        expect set.remove(start, end) == (start < end and flags[start..end].has(true))
         for at in start..end { flags[at] = false }
       }
       :move(start, end) => {

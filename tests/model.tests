@@ -90,6 +90,18 @@ fn Model.report(edit self, report: Report, start: Int, end: Int) -> BadRange? {
   none
 }
 
+// What an accepted confirmation of start..end would measure.
+fn Model.round_trip(self, start: Int, end: Int) -> Int? {
+  var numbers = List<Int>()
+  for at, state in @states {
+    if at < start or at >= end or state == :confirmed { continue }
+    if state != :in_flight or @offered[at].size > 1 { return none }
+    numbers.extend(@offered[at])
+  }
+
+  numbers.max().map(newest => @now - @times[newest])
+}
+
 fn Model.lose_numbers(edit self, start: Int, end: Int) -> BadNumbers? {
   if end < start { return :backward }
   if start < 0 or end > @times.size { return :no_such_transmission }
@@ -116,14 +128,25 @@ fn numbers_refusal(edit buffer: SendBuffer<Int>, start: Int, end: Int) -> BadNum
   none
 }
 
-fn refusal(edit buffer: SendBuffer<Int>, report: Report, start: Int, end: Int) -> BadRange? {
+type Answer = accepted | measured(Int) | refused(BadRange)
+
+fn Model.answer(edit self, report: Report, start: Int, end: Int) -> Answer {
+  round_trip = @round_trip(start, end)
+  if @report(report, start, end) is some(reason) { return :refused(reason) }
+  if report == :confirm and round_trip is some(age) { :measured(age) } else { :accepted }
+}
+
+fn answer(edit buffer: SendBuffer<Int>, report: Report, start: Int, end: Int) -> Answer {
   match report {
-    :confirm => buffer.confirm(start, end) catch reason { return reason }
-    :lose => buffer.mark_lost(start, end) catch reason { return reason }
-    :abandon => buffer.abandon(start, end) catch reason { return reason }
+    :confirm => {
+      round_trip = buffer.confirm(start, end) catch reason { return :refused(reason) }
+      if round_trip is some(age) { return :measured(age) }
+    }
+    :lose => buffer.mark_lost(start, end) catch reason { return :refused(reason) }
+    :abandon => buffer.abandon(start, end) catch reason { return :refused(reason) }
   }
 
-  none
+  :accepted
 }
 
 type Count = Int where 0 <= it <= 12
@@ -156,7 +179,7 @@ fn compare(steps: [Step]) {
       :report(report, distance, length) => {
         start = model.items.size - distance
         end = start + length
-        expect refusal(edit buffer, report, start, end) == model.report(report, start, end)
+        expect answer(edit buffer, report, start, end) == model.answer(report, start, end)
       }
       :lose_numbers(distance, length) => {
         start = model.times.size - distance
