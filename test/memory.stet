@@ -9,9 +9,13 @@ const packet_size = 1200
 // Each case needs under 16 MB at any one time, and would take 128 MB or more if it leaked.
 const max_memory = 64 * megabyte
 
-fn is_within_limit(name: Str) -> Bool {
+fn memory_in_use() -> Int {
   _ = tasks.sleep(50ms)  // The runtime samples its memory every 10 ms.
-  memory = runtime.read(:memory) else panic("a native program knows its memory")
+  runtime.read(:memory) else panic("a native program knows its memory")
+}
+
+fn is_within_limit(name: Str) -> Bool {
+  memory = memory_in_use()
   Console.print("{name}: {memory / megabyte} MB, where the limit is {max_memory / megabyte} MB")
   memory <= max_memory
 }
@@ -70,10 +74,30 @@ fn limit_holds_when_skips_are_ignored() -> Bool {
   is_within_limit("skips that are never confirmed") and buffer.end() >= 100 * packet_size
 }
 
+// The first transmission stays outstanding while five million others come and go. Keeping a single
+// byte for each would pass the limit.
+fn long_outage_takes_no_memory() -> Bool {
+  var buffer = SendBuffer<u8>.new(), early = 0, last_number = 0
+  buffer.append("ab")
+  _ = buffer.next(1)
+  for round in 0..5_000_000 {
+    if round == 1000 { early = memory_in_use() }
+    piece = buffer.next(1) else panic("the lost item wasn't offered")
+    buffer.mark_numbers_lost(piece.number, piece.number + 1)
+    last_number = piece.number
+  }
+
+  growth = memory_in_use() - early
+  Console.print("a long outage: {growth} more bytes, where the limit is {megabyte}")
+  growth <= megabyte and last_number == 5_000_000 and buffer.oldest()?.number == 0
+}
+
 fn main() -> u8 {
+  // This goes first, since memory that the others had freed could hide its growth.
+  outage = long_outage_takes_no_memory()
   confirmed = bursts_are_given_back(is_abandoned: false)
   abandoned = bursts_are_given_back(is_abandoned: true)
   texts = long_stream_of_texts_is_freed()
   skips = limit_holds_when_skips_are_ignored()
-  if confirmed and abandoned and texts and skips { 0 } else { 1 }
+  if outage and confirmed and abandoned and texts and skips { 0 } else { 1 }
 }

@@ -1,5 +1,6 @@
 // Checks that calls cost about as much in a large buffer as in a small one. It compares CPU times
-// within one run, so it doesn't depend on how fast or how busy the machine is.
+// within one run, so it doesn't depend on how fast or how busy the machine is. The one fixed
+// limit is dozens of times what its case needs.
 import send_buffer { SendBuffer }
 import unix
 
@@ -83,6 +84,96 @@ fn skipped_stream(ranges: Size, limit: Duration) -> Duration {
   })
 }
 
+// Each packet is a transmission of its own. Each round sends one, expires and resends the oldest,
+// repeats a loss report for every earlier number, and confirms the resend.
+fn timed_stream(window: Size, limit: Duration) -> Duration {
+  var buffer = SendBuffer<u8>.new()
+  for _ in 0..window { send_one(edit buffer) }
+
+  time(limit, () => {
+    send_one(edit buffer)
+    oldest = buffer.oldest() else panic("nothing is outstanding")
+    if buffer.expire(buffer.now - oldest.time) != 1 { panic("just the oldest should expire") }
+    resend = buffer.next(1) else panic("the expired item wasn't offered")
+    buffer.mark_numbers_lost(0, oldest.number + 1)
+    buffer.confirm(0, resend.end)
+    if buffer.items_in_flight() != window { panic("the window should be full") }
+  })
+}
+
+fn send_one(edit buffer: SendBuffer<u8>) {
+  buffer.set_time(buffer.now + 1)
+  buffer.append("x")
+  _ = buffer.next(1)
+}
+
+// Each round loses a wide transmission that later ones have taken over, apart from its two ends.
+// That mustn't visit the ones in between.
+fn overtaken_transmissions(count: Size, limit: Duration) -> Duration {
+  var buffer = SendBuffer<u8>.new()
+  buffer.append(List.filled(count + 2 * rounds, u8('x')))
+  _ = buffer.next(buffer.end())
+  for depth in 1..=rounds {
+    buffer.mark_lost(depth, buffer.end() - depth)
+    if depth < rounds { _ = buffer.next(buffer.end()) }
+  }
+
+  while buffer.next(1) is not none {}
+
+  var number = rounds
+  time(limit, () => {
+    before = buffer.items_in_flight()
+    buffer.mark_numbers_lost(number - 1, number)
+    if buffer.items_in_flight() != before - 2 { panic("just the two ends should be lost") }
+    number -= 1
+  })
+}
+
+// Each skip is a transmission of its own, and no call here changes any of them.
+fn separate_skips(count: Size, limit: Duration) -> Duration {
+  var buffer = SendBuffer<u8>.new()
+  for offset in 0..count {
+    buffer.append("x")
+    buffer.abandon(offset, offset + 1)
+    _ = buffer.next(0)
+  }
+
+  time(limit, () => {
+    buffer.abandon(0, count)
+    buffer.set_time(buffer.now + 1)
+    if buffer.expire(rounds + 1) != 0 or buffer.oldest()?.number != 0 {
+      panic("the skips should still be outstanding")
+    }
+  })
+}
+
+// Sends 200,000 pieces, and expires them one at a time.
+fn expires_much_in_flight() -> Bool {
+  count = 200_000
+  limit = 3s
+  start = cpu_time()
+  var buffer = SendBuffer<u8>.new()
+  buffer.append(List.filled(count, u8('x')))
+  for n in 0..count {
+    buffer.set_time(n)
+    _ = buffer.next(1)
+  }
+
+  for n in 0..count {
+    buffer.set_time(count + n)
+    if buffer.expire(count) != 1 { panic("just #{n} should expire") }
+    buffer.mark_numbers_lost(0, n)
+    if buffer.items_in_flight() != count - n - 1 { panic("the stale report should change nothing") }
+    expected = if n + 1 < count { n + 1 } else { none }
+    if buffer.oldest()?.number != expected { panic("the wrong one is oldest after #{n}") }
+    if n % 100 == 0 and cpu_time() - start > limit { break }
+  }
+
+  elapsed = cpu_time() - start
+  Console.print("expiring {count} pieces: {elapsed}, where the limit is {limit}")
+  elapsed <= limit
+}
+
 fn scales<E>(name: Str, large_size: Size, run: fn(Size, Duration) -> Duration fails E) -> Bool
     fails E {
   small = run(10, forever)
@@ -97,5 +188,10 @@ fn main() -> u8 {
   fragmented =
     scales("ranges in each state", 200_000, (size, limit) => fragmented_stream(size, limit))
   skipped = scales("skips in each state", 200_000, (size, limit) => skipped_stream(size, limit))
-  if steady and fragmented and skipped { 0 } else { 1 }
+  timed = scales("transmissions", 200_000, (size, limit) => timed_stream(size, limit))
+  overtaken =
+    scales("later transmissions", 200_000, (size, limit) => overtaken_transmissions(size, limit))
+  separate = scales("skips in flight", 200_000, (size, limit) => separate_skips(size, limit))
+  expired = expires_much_in_flight()
+  if [steady, fragmented, skipped, timed, overtaken, separate, expired].has(false) { 1 } else { 0 }
 }
