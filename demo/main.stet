@@ -1,12 +1,19 @@
 // Sends a message over a link that drops some of its packets. Part of the message goes stale on the
-// way, and is skipped.
+// way, and is skipped. The sender keeps no table of packets, since the buffer numbers and times
+// them.
 import send_buffer { Piece, SendBuffer }
 
 const message = "Gate 12. Boarding soon. Now boarding."
 const packet_size = 8
+const window = 32  // This many items may be in flight.
+const timeout = 30
+const stale_at = 10
 
-// The link drops the packets with these numbers.
-const dropped = [1, 2, 5]
+// The link drops the packets with these numbers, and the rest are answered after its delay.
+const dropped = [1, 2, 7]
+const link_delay = 10
+
+data Packet { piece: Piece<u8>, answered_at: Int }
 
 // Puts each piece at its offset, so they can arrive in any order. A skipped offset shows as a dash.
 fn receive(edit received: List<u8>, piece: Piece<u8>) {
@@ -24,30 +31,55 @@ fn describe(piece: Piece<u8>) -> Text {
   }
 }
 
-fn main() {
-  var buffer = SendBuffer<u8>.new(), received = List<u8>(), packet_number = 0, round = 1
-  buffer.append(message)
+// Sends what's waiting, while the window has room. What arrives is added to the link.
+fn transmit(edit buffer: SendBuffer<u8>, edit link: Deque<Packet>) {
+  while buffer.next(min(packet_size, window - buffer.items_in_flight())) is some(piece) {
+    if dropped.has(piece.number) {
+      Console.print("  sent #{piece.number} {describe(piece)}, which is dropped")
+    } else {
+      Console.print("  sent #{piece.number} {describe(piece)}")
+      link.push_back(Packet { piece, answered_at: buffer.now + link_delay })
+    }
+  }
+}
 
-  while not buffer.is_all_confirmed() {
-    Console.print("round {round}")
-    while buffer.next(packet_size) is some(piece) {
-      if dropped.has(packet_number) {
-        Console.print("  {describe(piece)} was dropped")
+fn main() {
+  var buffer = SendBuffer<u8>.new(), link = Deque<Packet>()
+  var received = List<u8>(), expected_number = 0
+  buffer.append(message)
+  Console.print("time 0")
+  transmit(edit buffer, edit link)
+
+  // The sender sleeps until an answer comes, or its one timer runs out.
+  while buffer.oldest() is some(oldest) {
+    deadline = oldest.time + timeout
+    buffer.set_time(min(deadline, link.first()?.answered_at else deadline))
+    Console.print("time {buffer.now}")
+
+    while link.first()?.answered_at == buffer.now and link.pop_front() is some(packet) {
+      piece = packet.piece
+      receive(edit received, piece)
+      if buffer.confirm(piece.start, piece.end) is some(round_trip) {
+        Console.print("  #{piece.number} was confirmed, with a round trip of {round_trip}")
       } else {
-        Console.print("  {describe(piece)} arrived")
-        receive(edit received, piece)
-        buffer.confirm(piece.start, piece.end)
+        Console.print("  #{piece.number} was confirmed")
       }
 
-      packet_number += 1
+      // The receiver also reports any gap in the numbers.
+      if piece.number > expected_number {
+        Console.print("  numbers {expected_number}..{piece.number} were reported lost")
+        buffer.mark_numbers_lost(expected_number, piece.number)
+      }
+
+      expected_number = piece.number + 1
     }
 
-    // The timer has run out, so whatever is still in flight counts as lost.
-    buffer.mark_lost(0, buffer.sent)
+    expired = buffer.expire(timeout)
+    if expired > 0 { Console.print("  {expired} expired") }
 
     // By now, "Boarding soon." isn't worth resending.
-    if round == 1 { buffer.abandon(9, 23) }
-    round += 1
+    if buffer.now >= stale_at { buffer.abandon(9, 23) }
+    transmit(edit buffer, edit link)
   }
 
   Console.print("received: {received.utf8_lossy()}")

@@ -16,6 +16,7 @@ fn arrival<T: Owned + Copy>(edit on_the_way: List<T>, edit rng: random.Rng) -> T
 }
 
 test "every item arrives unless it was abandoned, and the receiver is left with no gap" {
+  uses_expiry = each(false, true)
   var rng = random.new(each(0..10)), buffer = SendBuffer<Text>.new()
   var pieces = List<Piece<Text>>(), confirmations = List<(Int, Int)>()
   var received = Set<Int>(), confirmed = Set<Int>(), abandoned = Set<Int>()
@@ -48,7 +49,13 @@ test "every item arrives unless it was abandoned, and the receiver is left with 
       for offset in start..end { confirmed.add(offset) }
     }
 
-    if tick % 25 == 0 { buffer.mark_lost(0, buffer.end()) }
+    if uses_expiry {
+      buffer.set_time(tick)
+      buffer.expire(25)
+    } else if tick % 25 == 0 {
+      buffer.mark_lost(0, buffer.end())
+    }
+
     if tick % 40 == 0 {
       start = buffer.front() + rng.below(buffer.end() - buffer.front() + 1)
       end = min(start + 10, buffer.end())
@@ -58,4 +65,30 @@ test "every item arrives unless it was abandoned, and the receiver is left with 
   }
 
   expect buffer.is_all_confirmed() and received.size == stream_size
+}
+
+// The link keeps packets in order, and drops one in 20. Each drop is reported as a gap in the
+// numbers, if a later packet arrives, and then again when the timeout passes.
+test "one drop costs one resend" {
+  packets = 8000
+  delay = 10
+  var rng = random.new(each(0..3)), buffer = SendBuffer<u8>.new()
+  var link = Deque<(Int, Piece<u8>)>(), expected_number = 0, drops = 0
+  buffer.append(List.filled(4 * packets, u8('x')))
+
+  for time in 0..2 * packets {
+    buffer.set_time(time)
+    if link.first()?.0 == time and link.pop_front() is some((_, piece)) {
+      if buffer.confirm(piece.start, piece.end) is some(round_trip) { expect round_trip == delay }
+      buffer.mark_numbers_lost(expected_number, piece.number)
+      expected_number = piece.number + 1
+    }
+
+    buffer.expire(delay + delay / 2)
+    piece = buffer.next(4) else continue
+    if rng.below(20) == 0 { drops += 1 } else { link.push_back((time + delay, piece)) }
+  }
+
+  expect buffer.is_all_confirmed() and drops > 300
+  expect buffer.transmissions == packets + drops
 }
