@@ -107,9 +107,11 @@ pub fn only_append_changes_texts(edit buffer: SendBuffer<Text>, call: Call<Text>
 }
 
 // No call panics, whatever range a peer reports, unless an append would take the stream past the
-// largest offset. The exception is SortedMap's own check that it can count its entries.
+// largest offset, or a piece past the largest number. The exception is SortedMap's own check that
+// it can count its entries.
 pub fn no_call_panics(edit buffer: SendBuffer<u8>, call: Call<u8>, offset: Int) {
   require if call is :append(items) { items.size <= Int.max_value() - buffer.end() }
+  require if call is :next(_) { buffer.transmissions < Int.max_value() }
   claim never panics except [sorted.SortedMap.count_one_more]
 
   _ = make(edit buffer, call)

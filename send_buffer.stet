@@ -112,6 +112,14 @@ pub type SendBuffer<Item: Owned + Copy> {
     }
   }
 
+  // Whatever is in flight was offered in the past.
+  claim @transmissions >= 0 and @now >= 0
+  claim every offset: Int {
+    if @offer_at(offset) is some(offer) {
+      0 <= offer.number < @transmissions and 0 <= offer.time <= @now
+    }
+  }
+
   // Storage is freed from the front. This lapses in the middle of a report, so it's claimed of
   // `new` and of each method, and not of every value.
   claim every method {
@@ -218,6 +226,16 @@ pub fn SendBuffer.items_in_flight(self) -> Int { @in_flight.size }
 // Returns the lowest-numbered transmission that any offset still belongs to. It's the first that
 // will expire, so one timer serves the whole stream.
 pub fn SendBuffer.oldest(self) -> Transmission? {
+  claim if result is not none {
+    any offset: Int { @transmission_at(offset) == result }
+  }
+
+  claim every offset: Int {
+    if @transmission_at(offset) is some(owner) {
+      result is some(oldest) and oldest.number <= owner.number
+    }
+  }
+
   offer = try lower_numbered(@in_flight.oldest(), @skip_in_flight.oldest())
   Transmission { number: offer.number, time: offer.time }
 }
@@ -398,6 +416,8 @@ pub fn SendBuffer.expire(edit self, timeout: Timeout) -> ignorable Int {
 
   // Time never goes back, so once the oldest is too young, so are the rest.
   while @oldest() is some(oldest) and @now - oldest.time >= timeout {
+    decreases @transmissions - (@oldest()?.number else @transmissions)
+
     @lose_numbers(oldest.number, oldest.number + 1)
     count += 1
   }
@@ -449,6 +469,16 @@ pub spec fn SendBuffer.state_at(self, offset: Int) -> State? {
   if @abandoned.holds(offset) { return :abandoned }
   if @skip_in_flight.holds(offset) { return :skip_in_flight }
   if 0 <= offset < @appended().size { :confirmed } else { none }
+}
+
+// The transmission that an offset belongs to.
+pub spec fn SendBuffer.transmission_at(self, offset: Int) -> Transmission? {
+  offer = try @offer_at(offset)
+  Transmission { number: offer.number, time: offer.time }
+}
+
+spec fn SendBuffer.offer_at(self, offset: Int) -> Offer? {
+  @in_flight.offer_at(offset) else @skip_in_flight.offer_at(offset)
 }
 
 // The items in memory before the front, if there are any, are fewer than the rest.

@@ -104,6 +104,7 @@ pub fn RangeSet.add(edit self, start: Int, end: Int) {
 
 // Removes whichever offsets in start..end are in the set, and returns whether there were any.
 pub fn RangeSet.remove(edit self, start: Int, end: Int) -> ignorable Bool {
+  claim result == any offset in start..end { (old self).holds(offset) }
   claim every offset: Int {
     @holds(offset) == ((old self).holds(offset) and not (start <= offset < end))
   }
@@ -115,6 +116,9 @@ pub fn RangeSet.remove(edit self, start: Int, end: Int) -> ignorable Bool {
       @holds(offset) == ((old self).holds(offset) and not (start <= offset < from))
     }
 
+    invariant (from > start) == any offset in start..from { (old self).holds(offset) }
+
+    prove (old self).holds(part.start)
     from = part.end
   }
 
