@@ -120,6 +120,15 @@ pub type SendBuffer<Item: Owned + Copy> {
     }
   }
 
+  // A transmission has a single time, and a higher number never has an earlier one.
+  claim every offset: Int {
+    every other: Int {
+      if @offer_at(offset) is some(a) and @offer_at(other) is some(b) and a.number <= b.number {
+        a.time <= b.time
+      }
+    }
+  }
+
   // Storage is freed from the front. This lapses in the middle of a report, so it's claimed of
   // `new` and of each method, and not of every value.
   claim every method {
@@ -153,10 +162,19 @@ pub type SendBuffer<Item: Owned + Copy> {
   }
 
   claim every method except [append] { identical(@appended(), (old self).appended()) }
-  claim every method except [next] { @sent == old @sent }
+  claim every method except [next] { @sent == old @sent and @transmissions == old @transmissions }
+  claim every method except [set_time] { @now == old @now }
+
+  // An offset stays with its transmission for as long as it's in flight.
+  claim every method except [next] {
+    every offset: Int {
+      if @offer_at(offset) is not none { @offer_at(offset) == (old self).offer_at(offset) }
+    }
+  }
 
 pub fn SendBuffer.new() -> SendBuffer<Item> {
   claim result.appended().size == 0 and result.is_compact()
+  claim result.transmissions == 0 and result.now == 0
 
   SendBuffer { storage: Storage.new() }
 }
@@ -221,7 +239,13 @@ pub fn SendBuffer.is_all_confirmed(self) -> Bool {
 
 // How many items have been offered with no news of them, for congestion control. Skips count as
 // none.
-pub fn SendBuffer.items_in_flight(self) -> Int { @in_flight.size }
+pub fn SendBuffer.items_in_flight(self) -> Int {
+  claim result == range_list(0, @end()).count(offset => @state_at(offset) == :in_flight)
+
+  proof @in_flight.size_counts(offset => @state_at(offset) == :in_flight)
+  proof count_stays(@end(), Int.max_value(), offset => @state_at(offset) == :in_flight)
+  @in_flight.size
+}
 
 // Returns the lowest-numbered transmission that any offset still belongs to. It's the first that
 // will expire, so one timer serves the whole stream.
@@ -247,6 +271,9 @@ fn lower_numbered(a: Offer?, b: Offer?) -> Offer? {
 // Tells the buffer the time, which is what later pieces are stamped with, and what ages are
 // measured from. It changes no offset, since nothing expires until you call `expire`.
 pub fn SendBuffer.set_time(edit self, time: Int) fails EarlierTime {
+  claim succeeds == (time >= old @now)
+  claim identical(self, if succeeds { SendBuffer { ..old self, now: time } } else { old self })
+
   if time < @now { fail EarlierTime { time, now: @now } }
   @now = time
 }
@@ -322,6 +349,18 @@ pub fn SendBuffer.next(edit self, limit: Size) -> Piece<Item>? {
   claim if result is some(piece) { piece.start <= old @sent }
   claim @sent == if result is some(piece) { max(old @sent, piece.end) } else { old @sent }
 
+  // A piece takes the next number and the present time, and just its own offsets.
+  claim @transmissions == old @transmissions + Int(result is not none)
+  claim if result is some(piece) { piece.number == old @transmissions }
+  claim every offset: Int {
+    if result is some(piece) and piece.start <= offset < piece.end {
+      @transmission_at(offset) == Transmission { number: piece.number, time: @now }
+        and @is_on_first_flight(offset) == ((old self).state_at(offset) == :unsent)
+    } else {
+      @offer_at(offset) == (old self).offer_at(offset)
+    }
+  }
+
   edit source = if @lost.is_empty() { @unsent } else { @lost }
   if @abandoned.first() is some(skip) and skip.start < (source.lowest() else @storage.end) {
     number = take_number(edit @transmissions)
@@ -366,6 +405,20 @@ pub fn SendBuffer.confirm(edit self, start: Int, end: Int) -> ignorable Int? fai
       == if succeeds and start <= offset < end { :confirmed } else { (old self).state_at(offset) }
   }
 
+  claim if succeeds {
+    (result is not none) == (old self).measures_round_trip(start, end)
+  }
+
+  // The round trip is the age of a transmission that's confirmed here, and none of those is
+  // younger.
+  claim if succeeds and result is some(age) {
+    any offset in start..end { (old self).age_at(offset) == age }
+  }
+
+  claim if succeeds and result is some(age) {
+    every offset in start..end { age <= ((old self).age_at(offset) else age) }
+  }
+
   @check_range(start, end)
 
   // Believing this would drop items that nobody has received.
@@ -404,6 +457,15 @@ pub fn SendBuffer.mark_lost(edit self, start: Int, end: Int) fails BadRange {
 // Records that the transmissions numbered start..end were lost. That takes just the offsets which
 // still belong to them, so a late or repeated report never causes a second resend.
 pub fn SendBuffer.mark_numbers_lost(edit self, start: Int, end: Int) fails BadNumbers {
+  claim succeeds == (0 <= start <= end <= @transmissions)
+  claim (fails :backward) == (start > end)
+  claim if fails { identical(self, old self) }
+  claim every offset: Int {
+    before = (old self).state_at(offset)
+    is_named = (old self).transmission_at(offset) is some(owner) and start <= owner.number < end
+    @state_at(offset) == if succeeds and is_named { after_loss(before) } else { before }
+  }
+
   if start > end { fail :backward }
   if start < 0 or end > @transmissions { fail :no_such_transmission }
   @lose_numbers(start, end)
@@ -412,16 +474,42 @@ pub fn SendBuffer.mark_numbers_lost(edit self, start: Int, end: Int) fails BadNu
 // Records that every outstanding transmission that's at least this old was lost. Returns how many
 // there were.
 pub fn SendBuffer.expire(edit self, timeout: Timeout) -> ignorable Int {
+  claim every offset: Int {
+    before = (old self).state_at(offset)
+    @state_at(offset)
+      == if (old self).is_due(offset, timeout) { after_loss(before) } else { before }
+  }
+
+  claim result == range_list(0, @transmissions).count(number => (old self).has_due(number, timeout))
+
   var count = 0
+  spec var done = 0
 
   // Time never goes back, so once the oldest is too young, so are the rest.
   while @oldest() is some(oldest) and @now - oldest.time >= timeout {
-    decreases @transmissions - (@oldest()?.number else @transmissions)
+    invariant 0 <= count <= done <= @transmissions == old @transmissions
+    invariant @now == old @now and @sent == old @sent and identical(@storage, old @storage)
+    invariant if (old self).is_compact() { @is_compact() }
+    invariant every offset: Int {
+      before = (old self).state_at(offset)
+      if (old self).offer_at(offset) is some(offer) and offer.number < done {
+        (old self).is_due(offset, timeout) and @state_at(offset) == after_loss(before)
+      } else {
+        @state_at(offset) == before and @offer_at(offset) == (old self).offer_at(offset)
+      }
+    }
 
+    invariant count == range_list(0, done).count(number => (old self).has_due(number, timeout))
+    decreases @transmissions - done
+
+    prove (old self).has_due(oldest.number, timeout)
+    proof count_stays(done, oldest.number, number => (old self).has_due(number, timeout))
+    spec done = oldest.number + 1
     @lose_numbers(oldest.number, oldest.number + 1)
     count += 1
   }
 
+  proof count_stays(done, @transmissions, number => (old self).has_due(number, timeout))
   count
 }
 
@@ -473,8 +561,39 @@ pub spec fn SendBuffer.state_at(self, offset: Int) -> State? {
 
 // The transmission that an offset belongs to.
 pub spec fn SendBuffer.transmission_at(self, offset: Int) -> Transmission? {
+  claim (result is not none) == (@state_at(offset) is some(:in_flight | :skip_in_flight))
+
   offer = try @offer_at(offset)
   Transmission { number: offer.number, time: offer.time }
+}
+
+// The age of the transmission that an offset belongs to.
+pub spec fn SendBuffer.age_at(self, offset: Int) -> Int? {
+  @transmission_at(offset).map(owner => @now - owner.time)
+}
+
+// Whether the offset belongs to a transmission that's at least this old.
+pub spec fn SendBuffer.is_due(self, offset: Int, timeout: Int) -> Bool {
+  @age_at(offset) is some(age) and age >= timeout
+}
+
+// Whether the transmission with this number is outstanding, and at least this old.
+pub spec fn SendBuffer.has_due(self, number: Int, timeout: Int) -> Bool {
+  any offset: Int {
+    @transmission_at(offset)?.number == number and @is_due(offset, timeout)
+  }
+}
+
+// Whether the offset is in flight as an item, and was unsent until then.
+pub spec fn SendBuffer.is_on_first_flight(self, offset: Int) -> Bool {
+  @in_flight.offer_at(offset) is some(offer) and not offer.is_resend
+}
+
+// Whether start..end has unconfirmed offsets, and all of them are on their first flight.
+pub spec fn SendBuffer.measures_round_trip(self, start: Int, end: Int) -> Bool {
+  (any offset in start..end { @state_at(offset) != :confirmed }) and every offset in start..end {
+    @state_at(offset) == :confirmed or @is_on_first_flight(offset)
+  }
 }
 
 spec fn SendBuffer.offer_at(self, offset: Int) -> Offer? {
@@ -502,4 +621,14 @@ pub spec fn is_waiting(state: State?) -> Bool { state is some(:unsent | :lost | 
 
 pub spec fn after_loss(state: State?) -> State? {
   if state == :in_flight { :lost } else if state == :skip_in_flight { :abandoned } else { state }
+}
+
+// Counting on from start to end adds nothing, if no number there passes the test.
+proof fn count_stays(start: Int, end: Int, passes: fn(Int) -> Bool) {
+  require 0 <= start <= end, every number in start..end { not passes(number) }
+  claim range_list(0, end).count(passes) == range_list(0, start).count(passes)
+
+  decreases end - start
+
+  if start < end { count_stays(start, end - 1, passes) }
 }

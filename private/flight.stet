@@ -325,3 +325,11 @@ proof fn count_gains(
 
   if limit > 0 { count_gains(fewer, more, start, end, limit - 1) }
 }
+
+// The size counts the offsets in the set, by any test that picks out just those.
+pub proof fn Flight.size_counts(self, is_held: fn(Int) -> Bool) {
+  require every offset: Int { is_held(offset) == @holds(offset) }
+  claim @size == range_list(0, Int.max_value()).count(is_held)
+
+  count_same(range_list(0, Int.max_value()), offset => covers(@by_end, offset), is_held)
+}
