@@ -1,7 +1,7 @@
 // Laws about any number of calls, in any order. This file is only here for its proofs, and the
 // package's users can't import it.
 import sorted
-import ./send_buffer { Piece, SendBuffer, is_waiting }
+import ./send_buffer { Piece, SendBuffer, Timeout, is_waiting }
 
 pub type Call<Item: Owned + Copy> =
   | append(List<Item>)
@@ -9,8 +9,11 @@ pub type Call<Item: Owned + Copy> =
   | confirm(Int, Int)
   | mark_lost(Int, Int)
   | abandon(Int, Int)
+  | mark_numbers_lost(Int, Int)
+  | set_time(Int)
+  | expire(Timeout)
 
-// Makes a call, and returns the piece if it offers one. A refused range is ignored.
+// Makes a call, and returns the piece if it offers one. A refusal is ignored.
 inline fn make<Item: Owned + Copy>(
   edit buffer: SendBuffer<Item>,
   call: Call<Item>,
@@ -21,6 +24,9 @@ inline fn make<Item: Owned + Copy>(
     :confirm(start, end) => buffer.confirm(start, end) catch _ {}
     :mark_lost(start, end) => buffer.mark_lost(start, end) catch _ {}
     :abandon(start, end) => buffer.abandon(start, end) catch _ {}
+    :mark_numbers_lost(start, end) => buffer.mark_numbers_lost(start, end) catch _ {}
+    :set_time(time) => buffer.set_time(time) catch _ {}
+    :expire(timeout) => buffer.expire(timeout)
   }
 
   none
@@ -121,6 +127,8 @@ pub fn no_call_panics(edit buffer: SendBuffer<u8>, call: Call<u8>, offset: Int) 
     buffer.front(),
     buffer.backlog(),
     buffer.is_all_confirmed(),
+    buffer.oldest(),
+    buffer.items_in_flight(),
   )
 }
 
@@ -143,6 +151,31 @@ pub fn working_link_finishes_the_stream(edit buffer: SendBuffer<u8>, limit: Size
   claim terminates
 
   buffer.mark_lost(0, buffer.end())
+  confirm_each_piece(edit buffer, limit)
+}
+
+// Expiry alone does as well, once the timeout has passed.
+pub fn expiry_finishes_the_stream(
+  edit buffer: SendBuffer<u8>,
+  timeout: Timeout,
+  time: Int,
+  limit: Size,
+) -> Bool {
+  require limit > 0 and time >= 0 and time - timeout >= buffer.now
+  claim succeeds and result
+  claim terminates
+
+  buffer.set_time(time)
+  buffer.expire(timeout)
+  confirm_each_piece(edit buffer, limit)
+}
+
+// With nothing in flight, confirming each piece as it's offered finishes the stream.
+fn confirm_each_piece(edit buffer: SendBuffer<u8>, limit: Size) -> Bool {
+  proved require limit > 0
+  proved require every offset: Int { buffer.transmission_at(offset) is none }
+  claim succeeds and result
+
   spec var done = 0
   while buffer.next(limit) is some(piece) {
     invariant every offset in 0..buffer.end() {
@@ -171,4 +204,52 @@ pub fn confirmed_was_offered(offset: Size, calls: [Call<u8>]) -> Bool {
   }
 
   was_offered or buffer.state(offset) != :confirmed
+}
+
+// One drop costs one resend. Once a piece has taken an offset over, and whatever calls follow, the
+// offset is left alone by a loss report for earlier numbers, and by a timeout that only earlier
+// transmissions have reached.
+pub fn stale_loss_leaves_a_resend_alone(
+  edit buffer: SendBuffer<u8>,
+  limit: Size,
+  offset: Int,
+  calls: [Call<u8>],
+  start: Int,
+  end: Int,
+  timeout: Timeout,
+) -> Bool {
+  claim result
+
+  offered_at = buffer.now
+  resend = buffer.next(limit) else return true
+  if not covers(resend, offset) { return true }
+  for call in calls {
+    invariant buffer.transmissions > resend.number and buffer.now >= offered_at
+    invariant if buffer.transmission_at(offset) is some(owner) {
+      owner.number >= resend.number and owner.time >= offered_at
+    }
+
+    _ = make(edit buffer, call)
+  }
+
+  before = buffer.state(offset)
+  if end <= resend.number {
+    buffer.mark_numbers_lost(start, end) catch _ {}
+  }
+
+  if buffer.now - offered_at < timeout { buffer.expire(timeout) }
+  buffer.state(offset) == before
+}
+
+// One timer is enough. Expiry takes nothing until the oldest transmission is due, and then takes
+// it.
+pub fn oldest_expires_first(edit buffer: SendBuffer<u8>, timeout: Timeout, offset: Int) -> Bool {
+  claim result
+
+  before = buffer.state(offset)
+  oldest = buffer.oldest() else return before is not some(:in_flight | :skip_in_flight)
+  is_due = buffer.now - oldest.time >= timeout
+  buffer.expire(timeout)
+  if not is_due { return buffer.state(offset) == before }
+  buffer.oldest()?.number != oldest.number
 }
