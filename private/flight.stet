@@ -330,6 +330,4 @@ proof fn count_gains(
 pub proof fn Flight.size_counts(self, is_held: fn(Int) -> Bool) {
   require every offset: Int { is_held(offset) == @holds(offset) }
   claim @size == range_list(0, Int.max_value()).count(is_held)
-
-  count_same(range_list(0, Int.max_value()), offset => covers(@by_end, offset), is_held)
 }

@@ -116,9 +116,6 @@ pub fn RangeSet.remove(edit self, start: Int, end: Int) -> ignorable Bool {
       @holds(offset) == ((old self).holds(offset) and not (start <= offset < from))
     }
 
-    invariant (from > start) == any offset in start..from { (old self).holds(offset) }
-
-    prove (old self).holds(part.start)
     from = part.end
   }
 
