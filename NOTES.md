@@ -1,12 +1,17 @@
 # Notes
 
 ## Open questions about the spec
-None.
+- **Is it enough that only unsent items can be corrected?** The ticket on corrections doesn't say
+  what happens at other offsets. It has the pieces carry an accepted correction, but SPEC.md has a
+  resend carry the same items, and a confirmed or abandoned item is never offered again (rules 2, 3
+  and 7). So those corrections are refused. That includes lost items, since the receiver may have
+  them after all. A reading that goes stale after it was offered still has to be abandoned.
 
 ## Rules that must always hold
 1. Every offset that I've appended is in exactly one state.
 2. Once an offset is confirmed, it's never offered again, even after a late loss report.
-3. A piece carries the items that I appended at its offsets, however often it's resent.
+3. A piece carries the items that I appended at its offsets, or my latest accepted correction of
+   each. A resend carries the same items at the same offsets, however often it's resent.
 4. Nothing is freed until it's confirmed or abandoned.
 5. Lost material is offered before new material, and no piece has more items than my limit.
 6. The stream never stalls: whatever is unsent, lost or abandoned gets offered.
@@ -17,6 +22,8 @@ None.
    has taken over, or a confirmed one.
 10. Every offset in flight, item or skip, belongs to exactly one outstanding transmission, so expiry
     alone keeps the stream from stalling.
+11. A correction changes only the items that it names, and no offset's state.
+12. A refused correction changes nothing.
 
 ## Other rules
 - A skip is resent until it's confirmed.
@@ -41,3 +48,9 @@ None.
 - An empty range anywhere from 0 to the stream's end is accepted, and does nothing.
 - A range that's bad in two ways is refused for the first of `backward`, `outside_stream` and
   `not_sent` that applies.
+- A correction replaces as many items as it has, whole or not at all. It never changes the stream's
+  length or how pieces are cut and ordered, and it uses no transmission number.
+- A correction is refused for the first that applies of `outside_stream`, `already_sent` (a piece
+  has covered one of its offsets, with items or a skip) and `abandoned`. That's so even if its items
+  equal the old ones.
+- A correction with no items is accepted anywhere from 0 to the stream's end, and does nothing.
