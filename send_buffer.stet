@@ -61,6 +61,19 @@ BadNumbers is Shown {
   }
 }
 
+// Why a correction was refused.
+pub type BadCorrection = outside_stream | already_sent | abandoned
+
+BadCorrection is Shown {
+  fn text(self) -> Text {
+    match self {
+      :outside_stream => "the correction is outside the stream"
+      :already_sent => "the correction has offsets that were already sent"
+      :abandoned => "the correction has offsets that were abandoned"
+    }
+  }
+}
+
 // The refusal of a time that's before the buffer's present one.
 pub data EarlierTime { time: Int, now: Int }
 
@@ -161,7 +174,7 @@ pub type SendBuffer<Item: Owned + Copy> {
     }
   }
 
-  claim every method except [append] { identical(@appended(), (old self).appended()) }
+  claim every method except [append, correct] { identical(@appended(), (old self).appended()) }
   claim every method except [next] { @sent == old @sent and @transmissions == old @transmissions }
   claim every method except [set_time] { @now == old @now }
 
@@ -291,13 +304,28 @@ pub fn SendBuffer.append(edit self, items: [Item]) {
   @unsent.add(start, @storage.end)
 }
 
+// Copies items over the same number of items, starting at an offset. All of those have to be
+// unsent, or else none is changed.
+pub fn SendBuffer.correct(edit self, start: Int, items: [Item]) fails BadCorrection {
+  if start < 0 or start > @end() - items.size { fail :outside_stream }
+  if items.is_empty() { return }
+
+  // The receiver may have any item that was offered, even a lost one, so a resend mustn't differ.
+  if start < @sent { fail :already_sent }
+
+  // Only a skip will be offered there, so the new items would be dropped silently.
+  if @abandoned.has_any(start, start + items.size) { fail :abandoned }
+
+  @storage.overwrite(start, items)
+}
+
 // Returns the piece to transmit now, and counts it as in flight. It starts at the lowest offset
 // that's lost, abandoned or unsent, so whatever was lost comes before anything new. It has at most
 // `limit` items, and a skip has none, so it fits any limit.
 //
 // Returns none if nothing is waiting, or if items are next and the limit is 0.
 pub fn SendBuffer.next(edit self, limit: Size) -> Piece<Item>? {
-  // A piece has the items that were appended at its offsets, and they fit the limit.
+  // A piece has the stream's items at its offsets, and they fit the limit.
   claim if result is some(piece) { 0 <= piece.start < piece.end <= @end() }
   claim if result is some(piece) and piece.content is :items(items) {
     items.size <= limit and identical(items, @appended()[piece.start..piece.end])
@@ -547,7 +575,7 @@ fn SendBuffer.check_range(self, start: Int, end: Int) fails BadRange {
 
 // The claims above are written in terms of these definitions, which are never compiled.
 
-// Every item that was ever appended, including those that have been freed.
+// Every item that was ever appended, as last corrected, including those that have been freed.
 pub spec fn SendBuffer.appended(self) -> [Item] { @storage.history() }
 
 pub spec fn SendBuffer.state_at(self, offset: Int) -> State? {

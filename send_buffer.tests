@@ -366,3 +366,101 @@ test "a skip measures no round trip, even on its first transmission" {
   expect drain(edit buffer, 1) == "0:a 1..2:skip"
   expect buffer.confirm(each(0, 1), 2) is none
 }
+
+test "a length is filled in once the message is complete" {
+  var buffer = holding("??")
+  buffer.append("hello")
+  buffer.correct(0, "05")
+  expect take_piece(edit buffer, 10) == "#0 0:05hello"
+}
+
+test "the later of two overlapping corrections wins" {
+  var buffer = holding("abcdefgh")
+  buffer.correct(2, "XYZ")
+  buffer.correct(4, "12")
+  expect offsets_in(buffer, :unsent).size == 8
+  expect take_piece(edit buffer, 4) == "#0 0:abXY"
+  expect take_piece(edit buffer, 4) == "#1 4:12gh"
+  expect take_piece(edit buffer, 4) == "nothing"
+}
+
+test "a correction can span appends, after the front has been freed" {
+  var buffer = having_sent("abcdef")
+  buffer.confirm(0, 6)
+  buffer.append("gh")
+  buffer.append("ij")
+  buffer.correct(7, "HI")
+  expect buffer.end() == 10 and buffer.backlog() == 4
+  expect take_piece(edit buffer, 10) == "#1 6:gHIj"
+}
+
+test "corrected items wait their turn behind lost ones" {
+  var buffer = holding("abcdefgh")
+  expect take_piece(edit buffer, 4) == "#0 0:abcd"
+  buffer.mark_numbers_lost(0, 1)
+  buffer.correct(5, "FG")
+  expect take_piece(edit buffer, 10) == "#1 0:abcd"
+  expect take_piece(edit buffer, 10) == "#2 4:eFGh"
+}
+
+test "a correction outside the stream is refused whole" {
+  var buffer = holding("abcd")
+  expect buffer.correct(3, "XY") fails :outside_stream
+  expect buffer.correct(-1, "X") fails :outside_stream
+  expect buffer.correct(5, "") fails :outside_stream
+  expect buffer.correct(Int.max_value(), "XY") fails :outside_stream
+  expect buffer.correct(Int.min_value(), "") fails :outside_stream
+  buffer.correct(4, "")
+  buffer.correct(3, "Z")
+  expect take_piece(edit buffer, 10) == "#0 0:abcZ"
+}
+
+test "a correction that reaches an offered item is refused whole, so a resend is the same" {
+  var buffer = having_sent("ab")
+  buffer.append("cd")
+  expect buffer.correct(1, "XY") fails :already_sent
+  buffer.mark_lost(0, 2)
+  expect buffer.correct(1, "XY") fails :already_sent
+  buffer.correct(2, "C")
+  expect drain(edit buffer, 10) == "0:ab 2:Cd"
+  buffer.confirm(0, 4)
+  expect buffer.correct(each(0..4), "X") fails :already_sent
+}
+
+test "a correction that reaches an abandoned item is refused whole" {
+  var buffer = holding("abcdefg")
+  buffer.abandon(2, 5)
+  expect buffer.correct(1, "XY") fails :abandoned
+  expect buffer.correct(4, "XY") fails :abandoned
+  expect buffer.correct(0, "TUVWXYZ") fails :abandoned
+  buffer.correct(0, "AB")
+  buffer.correct(5, "F")
+  expect drain(edit buffer, 10) == "0:AB 2..5:skip 5:Fg"
+}
+
+test "a correction of freed items gets the first reason that applies, unless it's empty" {
+  var buffer = holding("abcd")
+  buffer.abandon(0, 2)
+  expect take_piece(edit buffer, 0) == "#0 0..2:skip"
+  buffer.abandon(2, 4)
+  expect buffer.storage.start == 4
+  expect buffer.correct(1, "WXYZ") fails :outside_stream
+  expect buffer.correct(1, "XY") fails :already_sent
+  expect buffer.correct(2, "XY") fails :abandoned
+  buffer.correct(each(0..=4), "")
+  expect drain(edit buffer, 10) == "2..4:skip"
+}
+
+test "the buffer keeps its own copy of a correction" {
+  var buffer = SendBuffer<Text>.new(), fresh: List<Text> = ["new"]
+  buffer.append(["kept", "stale"])
+  buffer.correct(1, fresh)
+  fresh[0].add("er")
+  expect buffer.next(2)?.content == :items(["kept", "new"]) and fresh == ["newer"]
+}
+
+test "a refused correction says what was wrong" {
+  expect "{BadCorrection.outside_stream}" == "the correction is outside the stream"
+  expect "{BadCorrection.already_sent}" == "the correction has offsets that were already sent"
+  expect "{BadCorrection.abandoned}" == "the correction has offsets that were abandoned"
+}

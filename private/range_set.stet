@@ -52,6 +52,13 @@ pub fn RangeSet.has(self, offset: Int) -> Bool {
   entry.value <= offset
 }
 
+// Whether any offset in start..end is in the set.
+pub fn RangeSet.has_any(self, start: Int, end: Int) -> Bool {
+  claim result == any offset in start..end { @holds(offset) }
+
+  start < end and @first_reaching(start + 1) is some(range) and range.start < end
+}
+
 pub fn RangeSet.lowest(self) -> Int? { @first()?.start }
 
 // Returns the lowest range.

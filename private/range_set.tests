@@ -46,7 +46,9 @@ test "it agrees with a flag for each offset" (steps: List<Step>) {
         for at in start..end { flags[at] = true }
       }
       :remove(start, end) => {
-        expect set.remove(start, end) == (start < end and flags[start..end].has(true))
+        had_any = start < end and flags[start..end].has(true)
+        expect set.has_any(start, end) == had_any
+        expect set.remove(start, end) == had_any
         for at in start..end { flags[at] = false }
       }
       :move(start, end) => {

@@ -9,7 +9,7 @@ pub type Storage<Item: Owned + Copy> {
   items: List<Item> = [],
   // The most items that the block has held since it was last shrunk.
   peak_size: Size = 0,
-  // Every item that was ever appended. Only proofs have this, so it takes no memory.
+  // The latest item at every offset, freed or not. Only proofs have this, so it takes no memory.
   kept: ProofOnly<List<Kept<Item>>> = proof_only([]),
 }
   claim 0 <= @start and @start + @items.size == @end == @kept.size
@@ -40,6 +40,19 @@ pub fn Storage.slice(self, start: Int, end: Int) -> [Item] {
   claim identical(result, @history()[start..end])
 
   @items[start - @start..end - @start]
+}
+
+// Copies items over the same number of items, starting at an offset.
+pub fn Storage.overwrite(edit self, start: Int, items: [Item]) {
+  require @start <= start <= @end - items.size
+  spec before = old @history()
+
+  claim identical(@history(), before[..start] + items + before[start + items.size..])
+  claim @start == old @start and @end == old @end
+
+  for index, item in items { @items[start - @start + index] = item }
+  @kept =
+    proof_only(@kept[..start] + items.map(item => Kept { item }) + @kept[start + items.size..],)
 }
 
 // Gives up the items before an offset. Freeing them means moving the rest down, so that
