@@ -67,6 +67,41 @@ test "every item arrives unless it was abandoned, and the receiver is left with 
   expect buffer.is_all_confirmed() and received.size == stream_size
 }
 
+// The sender tries to correct items on both sides of `sent`, and believes the buffer's answer. Any
+// copy of an item may be the one that the receiver keeps, so every copy has to be the latest.
+test "the receiver only ever gets the last correction that was accepted" {
+  var rng = random.new(each(0..10)), buffer = SendBuffer<Text>.new()
+  var latest = List.filled_by(stream_size, item_at), received = Map<Int, Text>()
+  var pieces = List<Piece<Text>>(), accepted = 0
+  buffer.append(latest)
+
+  for tick in 0..20_000 {
+    if buffer.is_all_confirmed() { break }
+    start = buffer.sent - 20 + rng.below(40)
+    fresh = List.filled_by(1 + rng.below(4), i => "correction {tick}.{i}")
+    if accepts_correction(edit buffer, start, fresh) {
+      for i, item in fresh { latest[start + i] = item }
+      accepted += 1
+    }
+
+    buffer.set_time(tick)
+    buffer.expire(5)
+    if buffer.next(rng.below(8)) is some(piece) { pieces.push(piece) }
+    if arrival(edit pieces, edit rng) is some(piece) and piece.content is :items(items) {
+      for i, item in items { expect received.get_or_insert(piece.start + i, item) == item }
+      if rng.below(4) > 0 { buffer.confirm(piece.start, piece.end) }
+    }
+  }
+
+  expect buffer.is_all_confirmed() and accepted > 300
+  for offset, item in latest { expect received.get(offset) == item }
+}
+
+fn accepts_correction(edit buffer: SendBuffer<Text>, start: Int, items: [Text]) -> Bool {
+  buffer.correct(start, items) catch _ { return false }
+  true
+}
+
 // The link keeps packets in order, and drops one in 20. Each drop is reported as a gap in the
 // numbers, if a later packet arrives, and then again when the timeout passes.
 test "one drop costs one resend" {

@@ -1,6 +1,6 @@
 // Compares the package with a model that keeps a state for each offset, and never frees anything.
 import random
-import send_buffer { BadNumbers, BadRange, Piece, SendBuffer, State, Transmission }
+import send_buffer { BadCorrection, BadNumbers, BadRange, Piece, SendBuffer, State, Transmission }
 
 type Model {
   items: List<Int> = [],
@@ -30,6 +30,19 @@ fn Model.outstanding(self) -> List<Transmission> {
 fn Model.append(edit self, items: [Int]) {
   @items.extend(items)
   @states.grow_by(items.size, :unsent)
+}
+
+// Returns why the correction is refused, if it is.
+fn Model.correct(edit self, start: Int, items: [Int]) -> BadCorrection? {
+  end = start + items.size
+  if start < 0 or end > @items.size { return :outside_stream }
+  for at in start..end {
+    if @offered.has(at) { return :already_sent }
+  }
+
+  if @states[start..end].has(:abandoned) { return :abandoned }
+  @items = @items[..start] + items + @items[end..]
+  none
 }
 
 // What has been offered before goes first, and then the rest of the stream in order.
@@ -128,6 +141,11 @@ fn numbers_refusal(edit buffer: SendBuffer<Int>, start: Int, end: Int) -> BadNum
   none
 }
 
+fn correction_refusal(edit buffer: SendBuffer<Int>, start: Int, items: [Int]) -> BadCorrection? {
+  buffer.correct(start, items) catch reason { return reason }
+  none
+}
+
 type Answer = accepted | measured(Int) | refused(BadRange)
 
 fn Model.answer(edit self, report: Report, start: Int, end: Int) -> Answer {
@@ -160,6 +178,7 @@ type Span = Int where -1 <= it <= 12
 
 type Step =
   | append(Count)
+  | correct(Distance, Count)
   | next(Count)
   | report(Report, Distance, Distance)
   | lose_numbers(Span, Span)
@@ -168,12 +187,17 @@ type Step =
 
 fn compare(steps: [Step]) {
   var buffer = SendBuffer<Int>.new(), model = Model {}
-  for step in steps {
+  for index, step in steps {
     match step {
       :append(count) => {
         items = List.filled_by(count, i => 1000 + model.items.size + i)
         buffer.append(items)
         model.append(items)
+      }
+      :correct(distance, count) => {
+        start = model.items.size - distance
+        items = List.filled_by(count, i => -100 * index - i)
+        expect correction_refusal(edit buffer, start, items) == model.correct(start, items)
       }
       :next(limit) => expect buffer.next(limit) == model.next(limit)
       :report(report, distance, length) => {
@@ -212,6 +236,16 @@ test "it agrees with the model on any steps" (steps: List<Step>) { compare(steps
 test "it agrees with the model on long runs" {
   var rng = random.new(each(0..20))
   compare(List.filled_by(500, _ => random_step(edit rng)))
+}
+
+// Only unsent items can be corrected, so these runs append more, and keep many of those waiting.
+test "it agrees with the model on long runs with corrections" {
+  var rng = random.new(each(0..10))
+  compare(List.filled_by(500, _ => match rng.below(20) {
+    0 => :append(rng.below(13))
+    1..=6 => :correct(rng.below(42) - 1, rng.below(7))
+    else => random_step(edit rng)
+  }))
 }
 
 fn random_step(edit rng: random.Rng) -> Step {
