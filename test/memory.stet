@@ -92,12 +92,38 @@ fn long_outage_takes_no_memory() -> Bool {
   growth <= megabyte and last_number == 5_000_000 and buffer.oldest()?.number == 0
 }
 
+// Keeping a single byte for each of five million corrections would pass the limit.
+fn corrections_take_no_memory() -> Bool {
+  packet = List.filled(1000, u8('a'))
+  var buffer = SendBuffer<u8>.new()
+  for _ in 0..10_000 { buffer.append(packet) }
+  before = memory_in_use()
+  for offset in 0..buffer.end() by 2 { buffer.correct(offset, "b") }
+
+  growth = memory_in_use() - before
+  Console.print("many corrections: {growth} more bytes, where the limit is {megabyte}")
+  growth <= megabyte and buffer.next(2)?.content == :items(['b', 'a'])
+}
+
+// An item that owns memory has to be dropped when a correction takes its place.
+fn corrected_texts_are_freed() -> Bool {
+  reading = "x".repeat(packet_size)
+  var buffer = SendBuffer<Text>.new()
+  buffer.append([reading])
+  for _ in 0..250_000 { buffer.correct(0, [reading]) }
+
+  is_within_limit("a text that's corrected often") and buffer.next(1)?.content == :items([reading])
+}
+
 fn main() -> u8 {
-  // This goes first, since memory that the others had freed could hide its growth.
+  // These two go first, since memory that the others had freed could hide their growth.
   outage = long_outage_takes_no_memory()
+  corrections = corrections_take_no_memory()
   confirmed = bursts_are_given_back(is_abandoned: false)
   abandoned = bursts_are_given_back(is_abandoned: true)
   texts = long_stream_of_texts_is_freed()
   skips = limit_holds_when_skips_are_ignored()
-  if outage and confirmed and abandoned and texts and skips { 0 } else { 1 }
+  corrected_texts = corrected_texts_are_freed()
+  passed = [outage, corrections, confirmed, abandoned, texts, skips, corrected_texts]
+  if passed.has(false) { 1 } else { 0 }
 }

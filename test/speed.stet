@@ -1,7 +1,7 @@
 // Checks that calls cost about as much in a large buffer as in a small one. It compares CPU times
-// within one run, so it doesn't depend on how fast or how busy the machine is. The one fixed
-// limit is dozens of times what its case needs.
-import send_buffer { SendBuffer }
+// within one run, so it doesn't depend on how fast or how busy the machine is. The two fixed
+// limits are dozens of times what their cases need.
+import send_buffer { Content, SendBuffer }
 import unix
 
 const rounds = 30_000
@@ -147,6 +147,39 @@ fn separate_skips(count: Size, limit: Duration) -> Duration {
   })
 }
 
+// Every other offset is abandoned. Each round corrects an item in the middle of the stream, and is
+// refused for one that's next to it.
+fn corrected_stream(ranges: Size, limit: Duration) -> Duration {
+  var buffer = SendBuffer<u8>.new()
+  buffer.append(List.filled(2 * ranges, u8('x')))
+  for offset in 0..buffer.end() by 2 { buffer.abandon(offset, offset + 1) }
+
+  time(limit, () => {
+    buffer.correct(ranges + 1, "y")
+    buffer.correct(ranges + 1, "yz") catch :abandoned { return }
+    panic("an abandoned item was corrected")
+  })
+}
+
+// Corrects every other one of ten million items, one at a time.
+fn corrects_many_items() -> Bool {
+  count = 10_000_000
+  limit = 3s
+  start = cpu_time()
+  var buffer = SendBuffer<u8>.new(), pieces = 0
+  buffer.append(List.filled(count, u8('a')))
+  for offset in 0..count by 2 {
+    buffer.correct(offset, "b")
+    if offset % 10_000 == 0 and cpu_time() - start > limit { break }
+  }
+
+  elapsed = cpu_time() - start
+  Console.print("{count / 2} corrections: {elapsed}, where the limit is {limit}")
+  expected: Content<u8> = :items("ba".repeat(500).into_bytes())
+  while buffer.next(1000) is some(piece) and piece.content == expected { pieces += 1 }
+  elapsed <= limit and pieces == 10_000 and buffer.sent == count
+}
+
 // Sends 200,000 pieces, and expires them one at a time.
 fn expires_much_in_flight() -> Bool {
   count = 200_000
@@ -192,6 +225,9 @@ fn main() -> u8 {
   overtaken =
     scales("later transmissions", 200_000, (size, limit) => overtaken_transmissions(size, limit))
   separate = scales("skips in flight", 200_000, (size, limit) => separate_skips(size, limit))
+  corrected = scales("corrected ranges", 200_000, (size, limit) => corrected_stream(size, limit))
+  many = corrects_many_items()
   expired = expires_much_in_flight()
-  if [steady, fragmented, skipped, timed, overtaken, separate, expired].has(false) { 1 } else { 0 }
+  passed = [steady, fragmented, skipped, timed, overtaken, separate, corrected, many, expired]
+  if passed.has(false) { 1 } else { 0 }
 }
