@@ -5,6 +5,7 @@ import ./send_buffer { Piece, SendBuffer, Timeout, is_waiting }
 
 pub type Call<Item: Owned + Copy> =
   | append(List<Item>)
+  | correct(Int, List<Item>)
   | next(Size)
   | confirm(Int, Int)
   | mark_lost(Int, Int)
@@ -20,6 +21,7 @@ inline fn make<Item: Owned + Copy>(
 ) -> Piece<Item>? {
   match call {
     :append(items) => buffer.append(items)
+    :correct(start, items) => buffer.correct(start, items) catch _ {}
     :next(limit) => return buffer.next(limit)
     :confirm(start, end) => buffer.confirm(start, end) catch _ {}
     :mark_lost(start, end) => buffer.mark_lost(start, end) catch _ {}
@@ -78,8 +80,9 @@ pub fn abandoned_is_only_skipped(
   true
 }
 
-// Whenever an item's offset is offered with items, that item is the one in its place.
-pub fn item_never_changes(
+// Whenever an item's offset is offered with items, that item is the one in its place, or else the
+// one from the latest correction that named the offset and was accepted.
+pub fn only_a_correction_changes_an_item(
   edit buffer: SendBuffer<u8>,
   items: [u8],
   index: Size,
@@ -90,13 +93,20 @@ pub fn item_never_changes(
 
   offset = buffer.end() + index
   buffer.append(items)
+  var latest = items[index]
   for call in calls {
-    invariant offset < buffer.appended().size and buffer.appended()[offset] == items[index]
+    invariant offset < buffer.appended().size and buffer.appended()[offset] == latest
+
+    if call is :correct(start, fresh) {
+      buffer.correct(start, fresh) catch _ { continue }
+      if start <= offset < start + fresh.size { latest = fresh[offset - start] }
+      continue
+    }
 
     piece = make(edit buffer, call) else continue
     if covers(piece, offset)
         and piece.content is :items(offered)
-        and offered.get(offset - piece.start) != items[index] {
+        and offered.get(offset - piece.start) != latest {
       return false
     }
   }
@@ -104,10 +114,38 @@ pub fn item_never_changes(
   true
 }
 
-// Only an append changes the stream. A generic function is only proved for the types that it's used
-// with, so this also has each call's own claims proved for items that own memory.
-pub fn only_append_changes_texts(edit buffer: SendBuffer<Text>, call: Call<Text>) {
-  claim call is :append(_) or identical(buffer.appended(), (old buffer).appended())
+// A receiver never gets two different items for one offset, whatever the sender tries to correct.
+pub fn resend_carries_the_same_item(
+  edit buffer: SendBuffer<u8>,
+  limit: Size,
+  offset: Int,
+  calls: [Call<u8>],
+) -> Bool {
+  claim result
+
+  first = buffer.next(limit) else return true
+  if not covers(first, offset) { return true }
+  :items(items) = first.content else return true
+  item = items[offset - first.start]
+  for call in calls {
+    invariant offset < buffer.sent and buffer.appended()[offset] == item
+
+    piece = make(edit buffer, call) else continue
+    if covers(piece, offset)
+        and piece.content is :items(offered)
+        and offered.get(offset - piece.start) != item {
+      return false
+    }
+  }
+
+  true
+}
+
+// Only an append or a correction changes the stream. A generic function is only proved for the
+// types that it's used with, so this also has each call's own claims proved for items that own
+// memory.
+pub fn other_calls_leave_texts_alone(edit buffer: SendBuffer<Text>, call: Call<Text>) {
+  claim call is :append(_) | :correct(_, _) or identical(buffer.appended(), (old buffer).appended())
 
   _ = make(edit buffer, call)
 }

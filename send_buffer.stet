@@ -175,6 +175,12 @@ pub type SendBuffer<Item: Owned + Copy> {
   }
 
   claim every method except [append, correct] { identical(@appended(), (old self).appended()) }
+
+  // Once an item has been offered it never changes, so a resend is the same as the original.
+  claim every method {
+    identical(@appended()[..old @sent], (old self).appended()[..old @sent])
+  }
+
   claim every method except [next] { @sent == old @sent and @transmissions == old @transmissions }
   claim every method except [set_time] { @now == old @now }
 
@@ -307,10 +313,27 @@ pub fn SendBuffer.append(edit self, items: [Item]) {
 // Copies items over the same number of items, starting at an offset. All of those have to be
 // unsent, or else none is changed.
 pub fn SendBuffer.correct(edit self, start: Int, items: [Item]) fails BadCorrection {
+  spec before = (old self).appended()
+  spec end = start + items.size
+  spec is_inside = 0 <= start and end <= before.size
+
+  claim succeeds == (is_inside and every offset in start..end { @state_at(offset) == :unsent })
+  claim (fails :outside_stream) == not is_inside
+  claim (fails :already_sent) == (is_inside and start < end and start < @sent)
+  claim if fails or items.is_empty() { identical(self, old self) }
+
+  // Just the named items change, and no offset's state does.
+  claim if succeeds {
+    identical(@appended(), before[..start] + items + before[end..])
+  }
+
+  claim every offset: Int { @state_at(offset) == (old self).state_at(offset) }
+
   if start < 0 or start > @end() - items.size { fail :outside_stream }
   if items.is_empty() { return }
 
   // The receiver may have any item that was offered, even a lost one, so a resend mustn't differ.
+  prove if start < @sent { @state_at(start) != :unsent }
   if start < @sent { fail :already_sent }
 
   // Only a skip will be offered there, so the new items would be dropped silently.

@@ -56,7 +56,10 @@ pub fn RangeSet.has(self, offset: Int) -> Bool {
 pub fn RangeSet.has_any(self, start: Int, end: Int) -> Bool {
   claim result == any offset in start..end { @holds(offset) }
 
-  start < end and @first_reaching(start + 1) is some(range) and range.start < end
+  if start >= end { return false }
+  range = @first_reaching(start + 1) else return false
+  prove @holds(max(start, range.start))
+  range.start < end
 }
 
 pub fn RangeSet.lowest(self) -> Int? { @first()?.start }

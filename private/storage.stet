@@ -50,9 +50,9 @@ pub fn Storage.overwrite(edit self, start: Int, items: [Item]) {
   claim identical(@history(), before[..start] + items + before[start + items.size..])
   claim @start == old @start and @end == old @end
 
+  end = start + items.size
   for index, item in items { @items[start - @start + index] = item }
-  @kept =
-    proof_only(@kept[..start] + items.map(item => Kept { item }) + @kept[start + items.size..],)
+  @kept = proof_only(@kept[..start] + items.map(item => Kept { item }) + @kept[end..])
 }
 
 // Gives up the items before an offset. Freeing them means moving the rest down, so that
