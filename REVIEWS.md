@@ -9,9 +9,9 @@ No wrong answer or lost data was found. There's one bug, which stops a release a
   times, and copies of the buffer. Every piece, round trip and count agreed.
 - Ranges, numbers and times from the least Int to the greatest.
 - Up to 16 million ranges, confirmed forward, backward or shuffled. The time for a report grew only
-  slowly with their number, and was 4 µs at worst.
-- A separate program that adds the package. It ran both of the README's examples, and was released
-  with each of 21 types of item.
+  slowly with their number, and averaged 4 µs in the slowest run.
+- A separate program that adds the package. It ran both of the README's examples, and a release was
+  tried with each of 21 types of item.
 
 ### Bug: a program with items of `()` can't be released
 Add the package to a program from `stet new DIR tool`, make this its main.stet, and run
