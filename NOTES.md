@@ -1,11 +1,7 @@
 # Notes
 
 ## Open questions about the spec
-- **Is it enough that only unsent items can be corrected?** The ticket on corrections doesn't say
-  what happens at other offsets. It has the pieces carry an accepted correction, but SPEC.md has a
-  resend carry the same items, and a confirmed or abandoned item is never offered again (rules 2, 3
-  and 7). So those corrections are refused. That includes lost items, since the receiver may have
-  them after all. A reading that goes stale after it was offered still has to be abandoned.
+None.
 
 ## Rules that must always hold
 1. Every offset that I've appended is in exactly one state.
