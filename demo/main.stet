@@ -32,8 +32,8 @@ fn describe(piece: Piece<u8>) -> Text {
 }
 
 // Sends what's waiting, while the window has room. What arrives is added to the link.
-fn transmit(edit buffer: SendBuffer<u8>, edit link: Deque<Packet>) {
-  while buffer.next(min(packet_size, window - buffer.items_in_flight())) is some(piece) {
+fn transmit(edit buffer: SendBuffer<u8>, edit link: Deque<Packet>, window_now: Int) {
+  while buffer.next(min(packet_size, window_now - buffer.items_in_flight())) is some(piece) {
     if dropped.has(piece.number) {
       Console.print("  sent #{piece.number} {describe(piece)}, which is dropped")
     } else {
@@ -43,12 +43,14 @@ fn transmit(edit buffer: SendBuffer<u8>, edit link: Deque<Packet>) {
   }
 }
 
-fn main() {
+// Sends the whole message. The window may change with the time, as congestion control or the peer
+// decides.
+fn transfer(window_at: fn(Int) -> Int) {
   var buffer = SendBuffer<u8>.new(), link = Deque<Packet>()
   var received = List<u8>(), expected_number = 0
   buffer.append(message)
   Console.print("time 0")
-  transmit(edit buffer, edit link)
+  transmit(edit buffer, edit link, window_at(buffer.now))
 
   // The sender sleeps until an answer comes, or its one timer runs out.
   while buffer.oldest() is some(oldest) {
@@ -79,8 +81,10 @@ fn main() {
 
     // By now, "Boarding soon." isn't worth resending.
     if buffer.now >= stale_at { buffer.abandon(9, 23) }
-    transmit(edit buffer, edit link)
+    transmit(edit buffer, edit link, window_at(buffer.now))
   }
 
   Console.print("received: {received.utf8_lossy()}")
 }
+
+fn main() { transfer(_ => window) }

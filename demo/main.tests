@@ -1,11 +1,35 @@
 import system { FakeLog, FakeStdout }
 
+const usual_output = """
+  time 0
+    sent #0 0..8 "Gate 12."
+    sent #1 8..16 " Boardin", which is dropped
+    sent #2 16..24 "g soon. ", which is dropped
+    sent #3 24..32 "Now boar"
+  time 10
+    #0 was confirmed, with a round trip of 10
+    #3 was confirmed, with a round trip of 10
+    numbers 1..3 were reported lost
+    sent #4 8..9 " "
+    sent #5 9..23 skip
+    sent #6 23..24 " "
+    sent #7 32..37 "ding.", which is dropped
+  time 20
+    #4 was confirmed
+    #5 was confirmed
+    #6 was confirmed
+  time 40
+    1 expired
+    sent #8 32..37 "ding."
+  time 50
+    #8 was confirmed
+    numbers 7..8 were reported lost
+  received: Gate 12. -------------- Now boarding.
+
+  """
+
 test "the message arrives, apart from the stale sentence" {
   var stdout = FakeStdout.new()
   code = with Console = edit stdout, Log = FakeLog.new() { main() }
-  expect code == 0
-  printed = stdout.out.utf8_lossy()
-  expect printed.contains("#3 was confirmed, with a round trip of 10\n  numbers 1..3 were reported")
-  expect printed.contains("time 40\n  1 expired\n  sent #8 32..37")
-  expect printed.ends_with("received: Gate 12. -------------- Now boarding.\n")
+  expect code == 0 and stdout.out.utf8_lossy() == usual_output
 }
