@@ -216,7 +216,7 @@ test "items that turn out to have arrived need no skip" {
 }
 
 // Takes one piece, and describes it as in "#2 0:abc" or "#3 3..5:skip".
-fn take_piece(edit buffer: SendBuffer<u8>, limit: Size) -> Text {
+fn take_piece(edit buffer: SendBuffer<u8>, limit: Int) -> Text {
   piece = buffer.next(limit) else return "nothing"
   match piece.content {
     :items(items) => "#{piece.number} {piece.start}:{items.utf8_lossy()}"
@@ -226,6 +226,27 @@ fn take_piece(edit buffer: SendBuffer<u8>, limit: Size) -> Text {
 
 fn offsets_in(buffer: SendBuffer<u8>, state: State) -> List<Int> {
   List.filled_by(buffer.end(), offset => offset).filter(offset => buffer.state(offset) == state)
+}
+
+test "nothing fits a window that has shrunk below what's in flight" {
+  var buffer = holding("abcdefgh".repeat(8))
+  for number in 0..4 {
+    expect take_piece(edit buffer, 8) == "#{number} {8 * number}:abcdefgh"
+  }
+
+  buffer.mark_numbers_lost(0, 1)
+  expect take_piece(edit buffer, -8) == "nothing"
+  expect buffer.transmissions == 4 and buffer.items_in_flight() == 24 and buffer.state(0) == :lost
+  buffer.confirm(8, 24)
+  expect take_piece(edit buffer, 8) == "#4 0:abcdefgh"
+}
+
+test "a skip fits a limit below 0, and no item does" {
+  var buffer = holding("hello")
+  buffer.abandon(0, 2)
+  expect take_piece(edit buffer, Int.min_value()) == "#0 0..2:skip"
+  expect take_piece(edit buffer, -1) == "nothing"
+  expect take_piece(edit buffer, 3) == "#1 2:llo"
 }
 
 test "a stale report by number leaves the resend alone, and one by offsets takes it" {

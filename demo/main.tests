@@ -33,3 +33,27 @@ test "the message arrives, apart from the stale sentence" {
   code = with Console = edit stdout, Log = FakeLog.new() { main() }
   expect code == 0 and stdout.out.utf8_lossy() == usual_output
 }
+
+test "the sender waits for room when its window shrinks" {
+  var stdout = FakeStdout.new()
+  with Console = edit stdout {
+    transfer(time => if time < 20 { 32 } else { 4 })
+  }
+
+  expect stdout.out.utf8_lossy().cut_text("time 20\n").1 == """
+      #4 was confirmed
+      #5 was confirmed
+      #6 was confirmed
+    time 40
+      1 expired
+      sent #8 32..36 "ding"
+    time 50
+      #8 was confirmed
+      numbers 7..8 were reported lost
+      sent #9 36..37 "."
+    time 60
+      #9 was confirmed, with a round trip of 10
+    received: Gate 12. -------------- Now boarding.
+
+    """
+}
