@@ -249,6 +249,15 @@ test "a skip fits a limit below 0, and no item does" {
   expect take_piece(edit buffer, 3) == "#1 2:llo"
 }
 
+test "a limit can be as large as an Int, wherever the piece starts" {
+  var buffer = holding("hello")
+  expect take_piece(edit buffer, 2) == "#0 0:he"
+  expect take_piece(edit buffer, Int.max_value()) == "#1 2:llo"
+  buffer.mark_numbers_lost(1, 2)
+  expect take_piece(edit buffer, (1 << 56) + 1) == "#2 2:llo"
+  expect take_piece(edit buffer, (1 << 62) - 1) == "nothing"
+}
+
 test "a stale report by number leaves the resend alone, and one by offsets takes it" {
   var buffer = holding("abcdefghij")
   expect take_piece(edit buffer, 5) == "#0 0:abcde"
