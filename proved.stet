@@ -6,7 +6,7 @@ import ./send_buffer { Piece, SendBuffer, Timeout, is_waiting }
 pub type Call<Item: Owned + Copy> =
   | append(List<Item>)
   | correct(Int, List<Item>)
-  | next(Size)
+  | next(Int)
   | confirm(Int, Int)
   | mark_lost(Int, Int)
   | abandon(Int, Int)
@@ -117,7 +117,7 @@ pub fn only_a_correction_changes_an_item(
 // A receiver never gets two different items for one offset, whatever the sender tries to correct.
 pub fn resend_carries_the_same_item(
   edit buffer: SendBuffer<u8>,
-  limit: Size,
+  limit: Int,
   offset: Int,
   calls: [Call<u8>],
 ) -> Bool {
@@ -150,9 +150,9 @@ pub fn other_calls_leave_texts_alone(edit buffer: SendBuffer<Text>, call: Call<T
   _ = make(edit buffer, call)
 }
 
-// No call panics, whatever range a peer reports, unless an append would take the stream past the
-// largest offset, or a piece past the largest number. The exception is SortedMap's own check that
-// it can count its entries.
+// No call panics, whatever range or limit a peer gives, unless an append would take the stream past
+// the largest offset, or a piece past the largest number. The exception is SortedMap's own check
+// that it can count its entries.
 pub fn no_call_panics(edit buffer: SendBuffer<u8>, call: Call<u8>, offset: Int) {
   require if call is :append(items) { items.size <= Int.max_value() - buffer.end() }
   require if call is :next(_) { buffer.transmissions < Int.max_value() }
@@ -170,9 +170,21 @@ pub fn no_call_panics(edit buffer: SendBuffer<u8>, call: Call<u8>, offset: Int) 
   )
 }
 
+// A limit below 0 gives the same answer as a limit of 0, and leaves the same buffer.
+pub fn negative_limit_is_like_zero(
+  edit buffer: SendBuffer<u8>,
+  edit twin: SendBuffer<u8>,
+  limit: Int,
+) -> Bool {
+  require limit < 0
+  claim if identical(old buffer, old twin) { result and identical(buffer, twin) }
+
+  buffer.next(limit) == twin.next(0)
+}
+
 // The buffer never stalls: until everything is confirmed, a loss report for the whole stream leaves
 // it with a piece to offer.
-pub fn timeout_gives_a_piece(edit buffer: SendBuffer<u8>, limit: Size) -> Bool {
+pub fn timeout_gives_a_piece(edit buffer: SendBuffer<u8>, limit: Int) -> Bool {
   require limit > 0
   claim succeeds and result
 
@@ -183,7 +195,7 @@ pub fn timeout_gives_a_piece(edit buffer: SendBuffer<u8>, limit: Size) -> Bool {
 
 // Whatever has happened so far, one timeout and then a link that works are enough to finish the
 // stream. Each piece can be confirmed, and the pieces run out.
-pub fn working_link_finishes_the_stream(edit buffer: SendBuffer<u8>, limit: Size) -> Bool {
+pub fn working_link_finishes_the_stream(edit buffer: SendBuffer<u8>, limit: Int) -> Bool {
   require limit > 0
   claim succeeds and result
   claim terminates
@@ -197,7 +209,7 @@ pub fn expiry_finishes_the_stream(
   edit buffer: SendBuffer<u8>,
   timeout: Timeout,
   time: Int,
-  limit: Size,
+  limit: Int,
 ) -> Bool {
   require limit > 0 and time >= 0 and time - timeout >= buffer.now
   claim succeeds and result
@@ -209,7 +221,7 @@ pub fn expiry_finishes_the_stream(
 }
 
 // With nothing in flight, confirming each piece as it's offered finishes the stream.
-fn confirm_each_piece(edit buffer: SendBuffer<u8>, limit: Size) -> Bool {
+fn confirm_each_piece(edit buffer: SendBuffer<u8>, limit: Int) -> Bool {
   proved require limit > 0
   proved require every offset: Int { buffer.transmission_at(offset) is none }
   claim succeeds and result
@@ -249,7 +261,7 @@ pub fn confirmed_was_offered(offset: Size, calls: [Call<u8>]) -> Bool {
 // transmissions have reached.
 pub fn stale_loss_leaves_a_resend_alone(
   edit buffer: SendBuffer<u8>,
-  limit: Size,
+  limit: Int,
   offset: Int,
   calls: [Call<u8>],
   start: Int,

@@ -58,7 +58,7 @@ fn Model.most_urgent(self) -> Int? {
   none
 }
 
-fn Model.next(edit self, limit: Size) -> Piece<Int>? {
+fn Model.next(edit self, limit: Int) -> Piece<Int>? {
   start = try @most_urgent()
   state = @states[start]
   is_skip = state == :abandoned
@@ -179,7 +179,7 @@ type Span = Int where -1 <= it <= 12
 type Step =
   | append(Count)
   | correct(Distance, Count)
-  | next(Count)
+  | next(Int)
   | report(Report, Distance, Distance)
   | lose_numbers(Span, Span)
   | wait(Span)
@@ -244,6 +244,16 @@ test "it agrees with the model on long runs with corrections" {
   compare(List.filled_by(500, _ => match rng.below(20) {
     0 => :append(rng.below(13))
     1..=6 => :correct(rng.below(42) - 1, rng.below(7))
+    else => random_step(edit rng)
+  }))
+}
+
+// Limits come from a window or a peer, so these runs mix in ones that are below 0, or huge.
+test "it agrees with the model on long runs with limits of every size" {
+  var rng = random.new(each(0..10))
+  compare(List.filled_by(500, _ => match rng.below(10) {
+    0 => :next(Int.min_value() >> rng.below(64))
+    1 => :next(Int.max_value() >> rng.below(64))
     else => random_step(edit rng)
   }))
 }
