@@ -9,7 +9,7 @@ None.
 3. A piece carries the items that I appended at its offsets, or my latest accepted correction of
    each. A resend carries the same items at the same offsets, however often it's resent.
 4. Nothing is freed until it's confirmed or abandoned.
-5. Lost material is offered before new material, and no piece has more items than my limit.
+5. Lost material is offered before new material, and no piece of items has more than my limit.
 6. The stream never stalls: whatever is unsent, lost or abandoned gets offered.
 7. Items that I've abandoned are never offered again. Only their skip is.
 8. If I limit the backlog, no peer can make the buffer grow without limit, however many
@@ -20,6 +20,8 @@ None.
     alone keeps the stream from stalling.
 11. A correction changes only the items that it names, and no offset's state.
 12. A refused correction changes nothing.
+13. No limit crashes the sender, from the least Int to the greatest. One below 0 does just what 0
+    does: a skip whose turn has come is offered, and otherwise there's no piece and nothing changes.
 
 ## Other rules
 - A skip is resent until it's confirmed.
@@ -35,7 +37,7 @@ None.
   since been resent and isn't yet confirmed, has it offered once more.
 - The time starts at 0 and never goes back. Telling it changes no offset.
 - Expiry loses every outstanding transmission that's at least as old as the timeout, and counts each
-  once. A negative timeout is the caller's bug, as a negative limit is, so its type rules it out.
+  once. A negative timeout is the caller's bug, so its type rules it out.
 - The oldest outstanding transmission is the lowest-numbered. Skips count as no items in flight.
 - A confirmation measures a round trip only if it confirms something new, and all that's new was in
   flight as items, on their first transmission. It's the age of the newest of those transmissions.

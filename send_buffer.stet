@@ -346,8 +346,11 @@ pub fn SendBuffer.correct(edit self, start: Int, items: [Item]) fails BadCorrect
 // that's lost, abandoned or unsent, so whatever was lost comes before anything new. It has at most
 // `limit` items, and a skip has none, so it fits any limit.
 //
-// Returns none if nothing is waiting, or if items are next and the limit is 0.
-pub fn SendBuffer.next(edit self, limit: Size) -> Piece<Item>? {
+// Returns none if nothing is waiting, or if items are next and the limit is 0 or less, as it is
+// when a window has shrunk below what's in flight.
+pub fn SendBuffer.next(edit self, limit: Int) -> Piece<Item>? {
+  claim if result is none { identical(self, old self) }
+
   // A piece has the stream's items at its offsets, and they fit the limit.
   claim if result is some(piece) { 0 <= piece.start < piece.end <= @end() }
   claim if result is some(piece) and piece.content is :items(items) {
@@ -376,7 +379,7 @@ pub fn SendBuffer.next(edit self, limit: Size) -> Piece<Item>? {
   // Nothing that's waiting is passed over.
   claim every offset: Int {
     if is_waiting((old self).state_at(offset)) {
-      if result is some(piece) { piece.start <= offset } else { limit == 0 }
+      if result is some(piece) { piece.start <= offset } else { limit <= 0 }
     }
   }
 
@@ -423,7 +426,7 @@ pub fn SendBuffer.next(edit self, limit: Size) -> Piece<Item>? {
   }
 
   waiting = try source.first()
-  if limit == 0 { return none }
+  if limit <= 0 { return none }
 
   start = waiting.start
   end = start + min(limit, waiting.end - start)

@@ -12,7 +12,7 @@ fn having_sent(text: Str) -> SendBuffer<u8> {
 }
 
 // Takes every piece that's waiting, and lists them as in "0:abc 3..5:skip 5:fg".
-fn drain(edit buffer: SendBuffer<u8>, limit: Size) -> Text {
+fn drain(edit buffer: SendBuffer<u8>, limit: Int) -> Text {
   var pieces = List<Text>()
   while buffer.next(limit) is some(piece) {
     match piece.content {

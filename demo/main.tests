@@ -52,7 +52,7 @@ test "the sender waits for room when its window shrinks" {
       numbers 7..8 were reported lost
       sent #9 36..37 "."
     time 60
-      #9 was confirmed, with a round trip of 10
+      #9 was confirmed
     received: Gate 12. -------------- Now boarding.
 
     """
