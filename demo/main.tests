@@ -34,13 +34,21 @@ test "the message arrives, apart from the stale sentence" {
   expect code == 0 and stdout.out.utf8_lossy() == usual_output
 }
 
-test "the sender waits for room when its window shrinks" {
-  var stdout = FakeStdout.new()
+data Run { printed: Text, failure: Text? }
+
+fn run_with(window_at: fn(Int) -> Int) -> Run {
+  var stdout = FakeStdout.new(), failure: Text? = none
   with Console = edit stdout {
-    transfer(time => if time < 20 { 32 } else { 4 })
+    transfer(window_at) catch reason { failure = "{reason}" }
   }
 
-  expect stdout.out.utf8_lossy().cut_text("time 20\n").1 == """
+  Run { printed: stdout.out.utf8_lossy(), failure }
+}
+
+test "the sender waits for room when its window shrinks" {
+  run = run_with(time => if time < 20 { 32 } else { 4 })
+  expect run.failure is none
+  expect run.printed.cut_text("time 20\n").1 == """
       #4 was confirmed
       #5 was confirmed
       #6 was confirmed
@@ -56,4 +64,10 @@ test "the sender waits for room when its window shrinks" {
     received: Gate 12. -------------- Now boarding.
 
     """
+}
+
+test "a closed window is a failure" {
+  run = run_with(_ => 0)
+  expect run.printed == "time 0\n"
+  expect run.failure?.starts_with("can't finish") == true
 }
