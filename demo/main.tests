@@ -71,3 +71,33 @@ test "a closed window is a failure" {
   expect run.printed == "time 0\n"
   expect run.failure?.starts_with("can't finish") == true
 }
+
+test "a closed window is no failure while something is in flight, or once all is confirmed" {
+  run = run_with(time => if time == 20 or time == 50 { 0 } else { 32 })
+  expect run == Run { printed: usual_output, failure: none }
+}
+
+// Whether this is the whole message, in which only the stale sentence may have been skipped.
+fn is_whole(received: Str) -> Bool {
+  received.size == message.size and every at in 0..message.size {
+    received[at] == message[at] or (9 <= at < 23 and received[at] == '-')
+  }
+}
+
+type Window = Int where -8 <= it <= 40
+
+// The window takes the next value each time that the link could answer, and then stays at the last.
+test "it only succeeds with the whole message, and only fails for lack of room" (
+  windows: List<Window>,
+  last: Window,
+) {
+  run = run_with(time => windows.get(time / link_delay) else last)
+  received = run.printed.cut_text("received: ").1
+  if run.failure is none {
+    expect is_whole((try received).trim_suffix("\n"))
+  } else {
+    stopped_at =
+      try run.printed.lines().filter_map(line => line.strip_prefix("time ")?.to_int()).last()
+    expect received is none and (windows.get(stopped_at / link_delay) else last) <= 0
+  }
+}
