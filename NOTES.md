@@ -22,6 +22,8 @@ None.
 12. A refused correction changes nothing.
 13. No limit crashes the sender, from the least Int to the greatest. One below 0 does just what 0
     does: a skip whose turn has come is offered, and otherwise there's no piece and nothing changes.
+14. Neither the README's length example nor the demo passes off a damaged message or an unfinished
+    stream as a success.
 
 ## Other rules
 - A skip is resent until it's confirmed.

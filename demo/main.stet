@@ -15,6 +15,14 @@ const link_delay = 10
 
 data Packet { piece: Piece<u8>, answered_at: Int }
 
+type WindowClosed {}
+
+WindowClosed is Shown {
+  fn text(self) -> LogLine {
+    "can't finish: nothing is in flight, and the window has no room for the rest"
+  }
+}
+
 // Puts each piece at its offset, so they can arrive in any order. A skipped offset shows as a dash.
 fn receive(edit received: List<u8>, piece: Piece<u8>) {
   received.grow_to(piece.end, '?')
@@ -52,8 +60,12 @@ fn transfer(window_at: fn(Int) -> Int) {
   Console.print("time 0")
   transmit(edit buffer, edit link, window_at(buffer.now))
 
-  // The sender sleeps until an answer comes, or its one timer runs out.
-  while buffer.oldest() is some(oldest) {
+  while not buffer.is_all_confirmed() {
+    // With nothing in flight, there's no answer or timer to wait for. If your peer can announce a
+    // new window, wait for that here instead.
+    oldest = buffer.oldest() else fail WindowClosed {}
+
+    // The sender sleeps until an answer comes, or its one timer runs out.
     deadline = oldest.time + timeout
     buffer.set_time(min(deadline, link.first()?.answered_at else deadline))
     Console.print("time {buffer.now}")
