@@ -150,6 +150,13 @@ pub fn other_calls_leave_texts_alone(edit buffer: SendBuffer<Text>, call: Call<T
   _ = make(edit buffer, call)
 }
 
+// The same goes for items that hold nothing, as when a sender only tracks offsets.
+pub fn other_calls_leave_units_alone(edit buffer: SendBuffer<()>, call: Call<()>) {
+  claim call is :append(_) | :correct(_, _) or identical(buffer.appended(), (old buffer).appended())
+
+  _ = make(edit buffer, call)
+}
+
 // No call panics, whatever range or limit a peer gives, unless an append would take the stream past
 // the largest offset, or a piece past the largest number. The exception is SortedMap's own check
 // that it can count its entries.
