@@ -13,13 +13,18 @@ pub type Storage<Item: Owned + Copy> {
   kept: ProofOnly<List<Kept<Item>>> = proof_only([]),
 }
   claim 0 <= @start and @start + @items.size == @end == @kept.size
-  claim identical(@items, @kept.map(kept => kept.item)[@start..])
+  claim identical(@items, items_of(@kept)[@start..])
 
 // A Text or a List that's directly in a proof's list may be of any size, so it might not be an
 // Item. One that's in a record has the limits of ordinary code.
 data Kept<Item> { item: Item }
 
-pub spec fn Storage.history(self) -> [Item] { @kept.map(kept => kept.item) }
+// This is a `map`, but the prover can't follow a claim's `map` whose closure returns `()`.
+spec fn items_of<Item: Owned + Copy>(all: [Kept<Item>]) -> [Item] {
+  all.flat_map(kept => [kept.item])
+}
+
+pub spec fn Storage.history(self) -> [Item] { items_of(@kept) }
 
 pub fn Storage.new() -> Storage<Item> {
   claim result.start == 0 and result.history().size == 0
