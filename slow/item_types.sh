@@ -1,6 +1,6 @@
 #!/bin/sh
-# Releases separate programs that add the package. A user's release proves the package's claims
-# again for the user's type of item, so it can fail where the package's own proofs pass.
+# Releases a separate program that makes every call, with many kinds of item. Its proofs take a few
+# minutes of CPU time, so run it by hand, from the project's top, after changing a claim.
 set -eu
 
 package=$PWD
@@ -10,26 +10,7 @@ stet new "$scratch/user" tool empty
 cd "$scratch/user"
 stet add "$package" net/send_buffer
 
-# Releases the program on standard input, and checks that it prints "true".
-check() {
-  cat >src/main.stet
-  stet release
-  [ "$(out/main)" = true ]
-}
-
-check <<'END'
-import net/send_buffer { SendBuffer }
-
-fn main() {
-  var buffer = SendBuffer<()>.new()
-  buffer.append([(), ()])
-  if buffer.next(5) is some(piece) { buffer.confirm(piece.start, piece.end) }
-  Console.print("{buffer.is_all_confirmed()}")
-}
-END
-
-# Every call, with each kind of type that an item can have.
-check <<'END'
+cat >src/main.stet <<'END'
 import net/send_buffer { SendBuffer }
 
 data Tick {}
@@ -77,3 +58,6 @@ fn main() {
   Console.print("{not results.has(false)}")
 }
 END
+
+stet release
+[ "$(out/main)" = true ]
