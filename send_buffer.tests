@@ -11,20 +11,27 @@ fn having_sent(text: Str) -> SendBuffer<u8> {
   buffer
 }
 
-// Takes every piece that's waiting, and lists them as in "0:abc 3..5:skip 5:fg".
+// Takes one piece, and describes it as in "#2 0:abc" or "#3 3..5:skip".
+fn take_piece(edit buffer: SendBuffer<u8>, limit: Int) -> Text? {
+  piece = try buffer.next(limit)
+  match piece.content {
+    :items(items) => {
+      expect items.size == piece.end - piece.start
+      "#{piece.number} {piece.start}:{items.utf8_lossy()}"
+    }
+    :skip => "#{piece.number} {piece.start}..{piece.end}:skip"
+  }
+}
+
+// Takes every piece that's waiting, and lists their descriptions.
 fn drain(edit buffer: SendBuffer<u8>, limit: Int) -> Text {
   var pieces = List<Text>()
-  while buffer.next(limit) is some(piece) {
-    match piece.content {
-      :items(items) => {
-        expect items.size == piece.end - piece.start
-        pieces.push("{piece.start}:{items.utf8_lossy()}")
-      }
-      :skip => pieces.push("{piece.start}..{piece.end}:skip")
-    }
-  }
+  while take_piece(edit buffer, limit) is some(piece) { pieces.push(piece) }
+  pieces.join(", ")
+}
 
-  pieces.join(" ")
+fn offsets_in(buffer: SendBuffer<u8>, state: State) -> List<Int> {
+  List.filled_by(buffer.end(), offset => offset).filter(offset => buffer.state(offset) == state)
 }
 
 test "an empty buffer has nothing to offer" {
@@ -35,9 +42,9 @@ test "an empty buffer has nothing to offer" {
 test "pieces fit the limit, whatever the sizes of the appends" {
   var buffer = holding("ab")
   buffer.append("cdefg")
-  expect drain(edit buffer, 3) == "0:abc 3:def 6:g"
+  expect drain(edit buffer, 3) == "#0 0:abc, #1 3:def, #2 6:g"
   buffer.append("hi")
-  expect drain(edit buffer, 1 << 56) == "7:hi"
+  expect drain(edit buffer, 1 << 56) == "#3 7:hi"
 }
 
 test "large pieces fill the limit, and a large skip stays whole" {
@@ -75,16 +82,16 @@ test "lost items are offered before new ones, lowest first" {
   buffer.append("gh")
   buffer.mark_lost(4, 6)
   buffer.mark_lost(0, 3)
-  expect drain(edit buffer, 2) == "0:ab 2:c 4:ef 6:gh"
+  expect drain(edit buffer, 2) == "#1 0:ab, #2 2:c, #3 4:ef, #4 6:gh"
 }
 
 test "neighboring losses are resent as one piece" {
   var buffer = holding("abcdef")
-  expect drain(edit buffer, 2) == "0:ab 2:cd 4:ef"
+  expect drain(edit buffer, 2) == "#0 0:ab, #1 2:cd, #2 4:ef"
   buffer.mark_lost(4, 6)
   buffer.mark_lost(0, 2)
   buffer.mark_lost(1, 4)
-  expect drain(edit buffer, 10) == "0:abcdef"
+  expect drain(edit buffer, 10) == "#3 0:abcdef"
 }
 
 test "confirmed items aren't resent, whichever report comes first" {
@@ -92,7 +99,7 @@ test "confirmed items aren't resent, whichever report comes first" {
   buffer.confirm(1, 2)
   buffer.mark_lost(0, 6)
   buffer.confirm(3, 5)
-  expect drain(edit buffer, 10) == "0:a 2:c 5:f"
+  expect drain(edit buffer, 10) == "#1 0:a, #2 2:c, #3 5:f"
   expect not buffer.is_all_confirmed()
   buffer.confirm(0, 6)
   buffer.mark_lost(0, 6)
@@ -108,7 +115,7 @@ test "a bad range is refused, and changes nothing" {
   expect buffer.abandon(0, 5) fails :outside_stream
   expect buffer.mark_lost(0, 5) fails :outside_stream
   expect buffer.mark_lost(Int.min_value(), Int.max_value()) fails :outside_stream
-  expect buffer.state(0) == :in_flight and drain(edit buffer, 10) == "2:cd"
+  expect buffer.state(0) == :in_flight and drain(edit buffer, 10) == "#1 2:cd"
 }
 
 test "a refusal says what was wrong" {
@@ -123,7 +130,7 @@ test "one unconfirmed item holds the front, and can still be resent" {
   buffer.confirm(0, 5)
   expect buffer.front() == 5 and buffer.storage.start == 5
   buffer.mark_lost(0, 8)
-  expect drain(edit buffer, 10) == "5:f"
+  expect drain(edit buffer, 10) == "#1 5:f"
   buffer.confirm(5, 6)
   expect buffer.front() == 8 and buffer.storage.start == 8
 }
@@ -160,7 +167,7 @@ test "an unsent stretch is skipped when its turn comes" {
   var buffer = holding("abcdefgh")
   buffer.abandon(2, 7)
   expect buffer.confirm(2, 7) fails :not_sent
-  expect drain(edit buffer, 2) == "0:ab 2..7:skip 7:h"
+  expect drain(edit buffer, 2) == "#0 0:ab, #1 2..7:skip, #2 7:h"
 }
 
 test "one skip covers offsets in flight, lost and unsent, but not confirmed ones" {
@@ -169,19 +176,19 @@ test "one skip covers offsets in flight, lost and unsent, but not confirmed ones
   buffer.confirm(1, 2)
   buffer.mark_lost(3, 4)
   buffer.abandon(0, 7)
-  expect drain(edit buffer, 0) == "0..1:skip 2..7:skip"
-  expect drain(edit buffer, 1) == "7:h"
+  expect drain(edit buffer, 0) == "#1 0..1:skip, #2 2..7:skip"
+  expect drain(edit buffer, 1) == "#3 7:h"
 }
 
 test "a skip is offered again until it's confirmed, though its items are freed at once" {
   var buffer = having_sent("abcd")
   buffer.abandon(0, 4)
   expect buffer.storage.start == 4
-  expect drain(edit buffer, 10) == "0..4:skip"
+  expect drain(edit buffer, 10) == "#1 0..4:skip"
   buffer.abandon(0, 4)
   expect buffer.next(10) is none and not buffer.is_all_confirmed()
   buffer.mark_lost(0, 4)
-  expect drain(edit buffer, 10) == "0..4:skip"
+  expect drain(edit buffer, 10) == "#2 0..4:skip"
   buffer.confirm(0, 4)
   buffer.mark_lost(0, 4)
   expect buffer.next(10) is none and buffer.is_all_confirmed()
@@ -191,7 +198,7 @@ test "an abandoned stretch stays in the backlog until its skip is confirmed" {
   var buffer = having_sent("abcdef")
   buffer.abandon(0, 4)
   expect buffer.front() == 4 and buffer.backlog() == 6
-  expect drain(edit buffer, 10) == "0..4:skip" and buffer.backlog() == 6
+  expect drain(edit buffer, 10) == "#1 0..4:skip" and buffer.backlog() == 6
   buffer.confirm(1, 6)
   expect buffer.front() == 6 and buffer.backlog() == 6
   buffer.confirm(0, 1)
@@ -201,31 +208,18 @@ test "an abandoned stretch stays in the backlog until its skip is confirmed" {
 test "a timeout has to reach back before the front, where skips may be in flight" {
   var buffer = having_sent("abcd")
   buffer.abandon(0, 2)
-  expect drain(edit buffer, 10) == "0..2:skip"
+  expect drain(edit buffer, 10) == "#1 0..2:skip"
   buffer.mark_lost(buffer.front(), buffer.sent)
-  expect drain(edit buffer, 10) == "2:cd"
+  expect drain(edit buffer, 10) == "#2 2:cd"
   buffer.mark_lost(0, buffer.sent)
-  expect drain(edit buffer, 10) == "0..2:skip 2:cd"
+  expect drain(edit buffer, 10) == "#3 0..2:skip, #4 2:cd"
 }
 
 test "items that turn out to have arrived need no skip" {
   var buffer = having_sent("abcd")
   buffer.abandon(0, 4)
   buffer.confirm(0, 3)
-  expect drain(edit buffer, 10) == "3..4:skip"
-}
-
-// Takes one piece, and describes it as in "#2 0:abc" or "#3 3..5:skip".
-fn take_piece(edit buffer: SendBuffer<u8>, limit: Int) -> Text {
-  piece = buffer.next(limit) else return "nothing"
-  match piece.content {
-    :items(items) => "#{piece.number} {piece.start}:{items.utf8_lossy()}"
-    :skip => "#{piece.number} {piece.start}..{piece.end}:skip"
-  }
-}
-
-fn offsets_in(buffer: SendBuffer<u8>, state: State) -> List<Int> {
-  List.filled_by(buffer.end(), offset => offset).filter(offset => buffer.state(offset) == state)
+  expect drain(edit buffer, 10) == "#1 3..4:skip"
 }
 
 test "nothing fits a window that has shrunk below what's in flight" {
@@ -235,7 +229,7 @@ test "nothing fits a window that has shrunk below what's in flight" {
   }
 
   buffer.mark_numbers_lost(0, 1)
-  expect take_piece(edit buffer, -8) == "nothing"
+  expect take_piece(edit buffer, -8) is none
   expect buffer.transmissions == 4 and buffer.items_in_flight() == 24 and buffer.state(0) == :lost
   buffer.confirm(8, 24)
   expect take_piece(edit buffer, 8) == "#4 0:abcdefgh"
@@ -245,7 +239,7 @@ test "a skip fits a limit below 0, and no item does" {
   var buffer = holding("hello")
   buffer.abandon(0, 2)
   expect take_piece(edit buffer, Int.min_value()) == "#0 0..2:skip"
-  expect take_piece(edit buffer, -1) == "nothing"
+  expect take_piece(edit buffer, -1) is none
   expect take_piece(edit buffer, 3) == "#1 2:llo"
 }
 
@@ -255,25 +249,25 @@ test "a limit can be as large as an Int, wherever the piece starts" {
   expect take_piece(edit buffer, Int.max_value()) == "#1 2:llo"
   buffer.mark_numbers_lost(1, 2)
   expect take_piece(edit buffer, (1 << 56) + 1) == "#2 2:llo"
-  expect take_piece(edit buffer, (1 << 62) - 1) == "nothing"
+  expect take_piece(edit buffer, (1 << 62) - 1) is none
 }
 
 test "a stale report by number leaves the resend alone, and one by offsets takes it" {
   var buffer = holding("abcdefghij")
   expect take_piece(edit buffer, 5) == "#0 0:abcde"
   expect take_piece(edit buffer, 5) == "#1 5:fghij"
-  expect take_piece(edit buffer, 5) == "nothing"
+  expect take_piece(edit buffer, 5) is none
   buffer.mark_numbers_lost(0, 1)
   expect take_piece(edit buffer, 5) == "#2 0:abcde"
   buffer.mark_numbers_lost(0, 1)
-  expect take_piece(edit buffer, 5) == "nothing" and buffer.items_in_flight() == 10
+  expect take_piece(edit buffer, 5) is none and buffer.items_in_flight() == 10
   buffer.mark_lost(0, 5)
   expect take_piece(edit buffer, 5) == "#3 0:abcde"
 }
 
 test "a split transmission is lost whole, and lost stretches of different ones join" {
   var buffer = holding("abcdefghijkl")
-  expect drain(edit buffer, 4) == "0:abcd 4:efgh 8:ijkl"
+  expect drain(edit buffer, 4) == "#0 0:abcd, #1 4:efgh, #2 8:ijkl"
   buffer.confirm(1, 2)
   buffer.mark_numbers_lost(0, 2)
   expect buffer.items_in_flight() == 4
@@ -286,7 +280,7 @@ test "a split transmission is lost whole, and lost stretches of different ones j
 
 test "a bad range of numbers is refused, says why, and changes nothing" {
   var buffer = holding("abcdefgh")
-  expect drain(edit buffer, 4) == "0:abcd 4:efgh"
+  expect drain(edit buffer, 4) == "#0 0:abcd, #1 4:efgh"
   expect buffer.mark_numbers_lost(0, 3) fails :no_such_transmission
   expect buffer.mark_numbers_lost(-1, 1) fails :no_such_transmission
   expect buffer.mark_numbers_lost(3, 3) fails :no_such_transmission
@@ -336,7 +330,7 @@ test "a skip is a transmission of its own, and expires like any other" {
 test "refusals change nothing, and expiry counts a split transmission once" {
   var buffer = holding("abcdefgh")
   buffer.set_time(7)
-  expect drain(edit buffer, 4) == "0:abcd 4:efgh"
+  expect drain(edit buffer, 4) == "#0 0:abcd, #1 4:efgh"
   buffer.confirm(1, 2)
   expect buffer.mark_numbers_lost(0, 3) fails :no_such_transmission
   expect buffer.mark_numbers_lost(-1, 1) fails :no_such_transmission
@@ -393,7 +387,7 @@ test "one new offset that isn't on its first flight as an item spoils a round tr
 test "a skip measures no round trip, even on its first transmission" {
   var buffer = holding("ab")
   buffer.abandon(1, 2)
-  expect drain(edit buffer, 1) == "0:a 1..2:skip"
+  expect drain(edit buffer, 1) == "#0 0:a, #1 1..2:skip"
   expect buffer.confirm(each(0, 1), 2) is none
 }
 
@@ -411,7 +405,7 @@ test "the later of two overlapping corrections wins" {
   expect offsets_in(buffer, :unsent).size == 8
   expect take_piece(edit buffer, 4) == "#0 0:abXY"
   expect take_piece(edit buffer, 4) == "#1 4:12gh"
-  expect take_piece(edit buffer, 4) == "nothing"
+  expect take_piece(edit buffer, 4) is none
 }
 
 test "a correction can span appends, after the front has been freed" {
@@ -452,7 +446,7 @@ test "a correction that reaches an offered item is refused whole, so a resend is
   buffer.mark_lost(0, 2)
   expect buffer.correct(1, "XY") fails :already_sent
   buffer.correct(2, "C")
-  expect drain(edit buffer, 10) == "0:ab 2:Cd"
+  expect drain(edit buffer, 10) == "#1 0:ab, #2 2:Cd"
   buffer.confirm(0, 4)
   expect buffer.correct(each(0..4), "X") fails :already_sent
 }
@@ -465,7 +459,7 @@ test "a correction that reaches an abandoned item is refused whole" {
   expect buffer.correct(0, "TUVWXYZ") fails :abandoned
   buffer.correct(0, "AB")
   buffer.correct(5, "F")
-  expect drain(edit buffer, 10) == "0:AB 2..5:skip 5:Fg"
+  expect drain(edit buffer, 10) == "#0 0:AB, #1 2..5:skip, #2 5:Fg"
 }
 
 test "a correction of freed items gets the first reason that applies, unless it's empty" {
@@ -478,7 +472,7 @@ test "a correction of freed items gets the first reason that applies, unless it'
   expect buffer.correct(1, "XY") fails :already_sent
   expect buffer.correct(2, "XY") fails :abandoned
   buffer.correct(each(0..=4), "")
-  expect drain(edit buffer, 10) == "2..4:skip"
+  expect drain(edit buffer, 10) == "#1 2..4:skip"
 }
 
 test "the buffer keeps its own copy of a correction" {
