@@ -34,6 +34,13 @@ fn offsets_in(buffer: SendBuffer<u8>, state: State) -> List<Int> {
   List.filled_by(buffer.end(), offset => offset).filter(offset => buffer.state(offset) == state)
 }
 
+// Checks that the first two of these items come back as a piece.
+fn expect_a_piece_of<Item: Owned + Copy + Equal>(items: [Item]) {
+  var buffer = SendBuffer<Item>.new()
+  buffer.append(items)
+  expect buffer.next(2)?.content == :items(items[..2])
+}
+
 test "an empty buffer has nothing to offer" {
   var buffer = holding("")
   expect buffer.next(10) is none and buffer.end() == 0
@@ -70,11 +77,12 @@ test "only offsets in the stream have a state" {
   expect buffer.state(each(Int.min_value(), -1, 2, Int.max_value())) is none
 }
 
-test "items can be of any type" {
-  var buffer = SendBuffer<Text>.new()
-  buffer.append(["one", "two", "three"])
-  piece = try buffer.next(2)
-  expect piece.content == :items(["one", "two"])
+test "items can be texts, lists, records, optionals or units" {
+  expect_a_piece_of<Text>(["one", "two", "three"])
+  expect_a_piece_of<List<Int>>([[1], [], [2, 3]])
+  expect_a_piece_of<Transmission>(List.filled_by(3, n => Transmission { number: n, time: 5 }))
+  expect_a_piece_of<Bool?>([none, true, false])
+  expect_a_piece_of<()>([(), (), ()])
 }
 
 test "lost items are offered before new ones, lowest first" {
@@ -122,6 +130,12 @@ test "a refusal says what was wrong" {
   expect "{BadRange.backward}" == "the range ends before it starts"
   expect "{BadRange.outside_stream}" == "the range is outside the stream"
   expect "{BadRange.not_sent}" == "the range has offsets that were never sent"
+  expect "{BadNumbers.backward}" == "the range of numbers ends before it starts"
+  expect "{BadNumbers.no_such_transmission}" == "the range has numbers that no transmission has had"
+  expect "{BadCorrection.outside_stream}" == "the correction is outside the stream"
+  expect "{BadCorrection.already_sent}" == "the correction has offsets that were already sent"
+  expect "{BadCorrection.abandoned}" == "the correction has offsets that were abandoned"
+  expect "{EarlierTime { time: 6, now: 7 }}" == "the time 6 is before the present time, 7"
 }
 
 test "one unconfirmed item holds the front, and can still be resent" {
@@ -205,7 +219,7 @@ test "an abandoned stretch stays in the backlog until its skip is confirmed" {
   expect buffer.backlog() == 0
 }
 
-test "a timeout has to reach back before the front, where skips may be in flight" {
+test "a loss report has to reach back before the front, where skips may be in flight" {
   var buffer = having_sent("abcd")
   buffer.abandon(0, 2)
   expect drain(edit buffer, 10) == "#1 0..2:skip"
@@ -278,7 +292,7 @@ test "a split transmission is lost whole, and lost stretches of different ones j
   expect buffer.oldest()?.number == 4 and buffer.items_in_flight() == 6
 }
 
-test "a bad range of numbers is refused, says why, and changes nothing" {
+test "a bad range of numbers is refused, and changes nothing" {
   var buffer = holding("abcdefgh")
   expect drain(edit buffer, 4) == "#0 0:abcd, #1 4:efgh"
   expect buffer.mark_numbers_lost(0, 3) fails :no_such_transmission
@@ -287,9 +301,7 @@ test "a bad range of numbers is refused, says why, and changes nothing" {
   expect buffer.mark_numbers_lost(2, 1) fails :backward
   expect buffer.mark_numbers_lost(Int.max_value(), Int.min_value()) fails :backward
   buffer.mark_numbers_lost(2, 2)
-  expect buffer.next(10) is none
-  expect "{BadNumbers.backward}" == "the range of numbers ends before it starts"
-  expect "{BadNumbers.no_such_transmission}" == "the range has numbers that no transmission has had"
+  expect buffer.next(10) is none and buffer.items_in_flight() == 8
 }
 
 test "a transmission expires once it's as old as the timeout" {
@@ -327,22 +339,24 @@ test "a skip is a transmission of its own, and expires like any other" {
   expect buffer.oldest() is none and buffer.is_all_confirmed()
 }
 
-test "refusals change nothing, and expiry counts a split transmission once" {
+test "expiry counts a split transmission once" {
   var buffer = holding("abcdefgh")
   buffer.set_time(7)
   expect drain(edit buffer, 4) == "#0 0:abcd, #1 4:efgh"
   buffer.confirm(1, 2)
-  expect buffer.mark_numbers_lost(0, 3) fails :no_such_transmission
-  expect buffer.mark_numbers_lost(-1, 1) fails :no_such_transmission
-  expect buffer.mark_numbers_lost(2, 1) fails :backward
-  expect buffer.set_time(6) fails EarlierTime { time: 6, now: 7 }
-  expect buffer.now == 7
-  buffer.mark_numbers_lost(2, 2)
-  buffer.set_time(7)
   expect buffer.items_in_flight() == 7
   expect buffer.expire(0) == 2
   expect offsets_in(buffer, :lost) == [0, 2, 3, 4, 5, 6, 7]
-  expect "{EarlierTime { time: 6, now: 7 }}" == "the time 6 is before the present time, 7"
+}
+
+test "an earlier time is refused and changes nothing, and the same time is accepted" {
+  var buffer = holding("ab")
+  buffer.set_time(7)
+  expect take_piece(edit buffer, 2) == "#0 0:ab"
+  expect buffer.set_time(6) fails EarlierTime { time: 6, now: 7 }
+  expect buffer.now == 7
+  buffer.set_time(7)
+  expect buffer.items_in_flight() == 2
 }
 
 test "times and timeouts can be as large as an Int" {
@@ -481,10 +495,4 @@ test "the buffer keeps its own copy of a correction" {
   buffer.correct(1, fresh)
   fresh[0].add("er")
   expect buffer.next(2)?.content == :items(["kept", "new"]) and fresh == ["newer"]
-}
-
-test "a refused correction says what was wrong" {
-  expect "{BadCorrection.outside_stream}" == "the correction is outside the stream"
-  expect "{BadCorrection.already_sent}" == "the correction has offsets that were already sent"
-  expect "{BadCorrection.abandoned}" == "the correction has offsets that were abandoned"
 }
