@@ -65,6 +65,28 @@ test "items can be texts, lists, records, optionals or units" {
   expect_a_piece_of<()>([(), (), ()])
 }
 
+test "a finished stream can go on, and a piece that was kept still has its items" {
+  var buffer = holding("abcd")
+  kept = try buffer.next(10)
+  buffer.confirm(0, 4)
+  expect buffer.is_all_confirmed()
+  buffer.append("wxyz")
+  expect not buffer.is_all_confirmed() and buffer.front() == 4 and buffer.backlog() == 4
+  expect take_piece(edit buffer, 10) == "#1 4:wxyz"
+  expect kept.number == 0 and kept.content == :items("abcd".bytes)
+}
+
+test "a copy of a buffer goes its own way" {
+  var original = holding("abcd")
+  expect take_piece(edit original, 2) == "#0 0:ab"
+  var twin = copy original
+  twin.confirm(0, 2)
+  twin.correct(2, "CD")
+  original.expire(0)
+  expect drain(edit original, 10) == "#1 0:ab, #2 2:cd"
+  expect drain(edit twin, 10) == "#1 2:CD"
+}
+
 // ---- Pieces and their limits ----
 
 test "pieces fit the limit, whatever the sizes of the appends" {
@@ -150,6 +172,14 @@ test "confirmed items aren't resent, whichever report comes first" {
   buffer.confirm(0, 6)
   buffer.mark_lost(0, 6)
   expect buffer.next(10) is none and buffer.is_all_confirmed()
+}
+
+test "a loss report may reach offsets that were never sent" {
+  var buffer = holding("abcdef")
+  expect take_piece(edit buffer, 2) == "#0 0:ab"
+  buffer.mark_lost(1, 6)
+  expect drain(edit buffer, 10) == "#1 1:b, #2 2:cdef"
+  expect buffer.oldest()?.number == 0 and buffer.items_in_flight() == 6
 }
 
 // ---- Losses by number ----
@@ -275,6 +305,18 @@ test "a skip measures no round trip, even on its first transmission" {
   expect buffer.confirm(each(0, 1), 2) is none
 }
 
+test "a round trip can be 0, and losing part of a piece doesn't spoil it for the rest" {
+  var buffer = holding("abcd")
+  buffer.set_time(7)
+  expect take_piece(edit buffer, 10) == "#0 0:abcd"
+  expect buffer.confirm(0, 1) == 0
+  buffer.mark_lost(3, 4)
+  buffer.set_time(12)
+  expect buffer.confirm(1, 3) == 5
+  expect buffer.confirm(3, 4) is none
+  expect buffer.next(10) is none and buffer.is_all_confirmed() and buffer.transmissions == 1
+}
+
 // ---- Abandoning and skips ----
 
 test "an unsent stretch is skipped when its turn comes" {
@@ -334,6 +376,27 @@ test "items that turn out to have arrived need no skip" {
   buffer.abandon(0, 4)
   buffer.confirm(0, 3)
   expect drain(edit buffer, 10) == "#1 3..4:skip"
+}
+
+test "a lost skip joins its neighbor, and a confirmation splits it" {
+  var buffer = holding("abcdef")
+  buffer.abandon(0, 2)
+  expect take_piece(edit buffer, 10) == "#0 0..2:skip"
+  buffer.abandon(2, 4)
+  buffer.mark_numbers_lost(0, 1)
+  expect take_piece(edit buffer, 10) == "#1 0..4:skip"
+  buffer.confirm(1, 3)
+  expect buffer.expire(0) == 1
+  expect drain(edit buffer, 10) == "#2 0..1:skip, #3 3..4:skip, #4 4:ef"
+}
+
+test "a transmission is no longer outstanding once all its items are abandoned" {
+  var buffer = having_sent("abcd")
+  buffer.abandon(0, 4)
+  expect buffer.oldest() is none and buffer.items_in_flight() == 0
+  expect buffer.backlog() == 4 and not buffer.is_all_confirmed()
+  expect buffer.expire(0) == 0
+  expect take_piece(edit buffer, 10) == "#1 0..4:skip"
 }
 
 // ---- Corrections ----
@@ -435,6 +498,16 @@ test "a bad range is refused, and changes nothing" {
   expect buffer.mark_lost(0, 5) fails :outside_stream
   expect buffer.mark_lost(Int.min_value(), Int.max_value()) fails :outside_stream
   expect buffer.state(0) == :in_flight and drain(edit buffer, 10) == "#1 2:cd"
+}
+
+test "a confirmation gets the first reason that applies, unless it's empty and in the stream" {
+  var buffer = holding("abcd")
+  expect buffer.confirm(4, 4) is none
+  expect buffer.confirm(5, 5) fails :outside_stream
+  expect buffer.confirm(2, 9) fails :outside_stream
+  expect buffer.confirm(9, 7) fails :backward
+  expect buffer.confirm(2, 4) fails :not_sent
+  expect take_piece(edit buffer, 10) == "#0 0:abcd"
 }
 
 test "a bad range of numbers is refused, and changes nothing" {
