@@ -1,7 +1,8 @@
-// Looks at the buffer from the receiver's side of a link that drops, repeats and reorders both
-// pieces and confirmations. The sender also has false alarms about losses.
+// Runs a sender and a receiver at the two ends of a simulated link. Each test says how its link
+// misbehaves.
 import random
 import send_buffer { Piece, SendBuffer }
+import ./helpers { outcome }
 
 const stream_size = 2000
 
@@ -15,6 +16,8 @@ fn arrival<T: Owned + Copy>(edit on_the_way: List<T>, edit rng: random.Rng) -> T
   if rng.below(4) == 0 { none } else { arrived }
 }
 
+// The link drops, repeats and reorders both pieces and confirmations. The sender also has false
+// alarms about losses.
 test "every item arrives unless it was abandoned, and the receiver is left with no gap" {
   uses_expiry = each(false, true)
   var rng = random.new(each(0..10)), buffer = SendBuffer<Text>.new()
@@ -67,8 +70,9 @@ test "every item arrives unless it was abandoned, and the receiver is left with 
   expect buffer.is_all_confirmed() and received.size == stream_size
 }
 
-// The sender tries to correct items on both sides of `sent`, and believes the buffer's answer. Any
-// copy of an item may be the one that the receiver keeps, so every copy has to be the latest.
+// The link drops, repeats and reorders pieces, and drops confirmations. The sender tries to correct
+// items on both sides of `sent`, and believes the buffer's answer. Any copy of an item may be the
+// one that the receiver keeps, so every copy has to be the latest.
 test "the receiver only ever gets the last correction that was accepted" {
   var rng = random.new(each(0..10)), buffer = SendBuffer<Text>.new()
   var latest = List.filled_by(stream_size, item_at), received = Map<Int, Text>()
@@ -79,7 +83,7 @@ test "the receiver only ever gets the last correction that was accepted" {
     if buffer.is_all_confirmed() { break }
     start = buffer.sent - 20 + rng.below(40)
     fresh = List.filled_by(1 + rng.below(4), i => "correction {tick}.{i}")
-    if accepts_correction(edit buffer, start, fresh) {
+    if outcome(() => buffer.correct(start, fresh)) is :accepted(_) {
       for i, item in fresh { latest[start + i] = item }
       accepted += 1
     }
@@ -95,11 +99,6 @@ test "the receiver only ever gets the last correction that was accepted" {
 
   expect buffer.is_all_confirmed() and accepted > 300
   for offset, item in latest { expect received.get(offset) == item }
-}
-
-fn accepts_correction(edit buffer: SendBuffer<Text>, start: Int, items: [Text]) -> Bool {
-  buffer.correct(start, items) catch _ { return false }
-  true
 }
 
 // The link keeps packets in order, and drops one in 20. Each drop is reported as a gap in the

@@ -1,6 +1,9 @@
 // Compares the package with a model that keeps a state for each offset, and never frees anything.
 import random
-import send_buffer { BadCorrection, BadNumbers, BadRange, Piece, SendBuffer, State, Transmission }
+import send_buffer {
+  BadCorrection, BadNumbers, BadRange, EarlierTime, Piece, SendBuffer, State, Transmission,
+}
+import ./helpers { outcome }
 
 type Model {
   items: List<Int> = [],
@@ -32,17 +35,15 @@ fn Model.append(edit self, items: [Int]) {
   @states.grow_by(items.size, :unsent)
 }
 
-// Returns why the correction is refused, if it is.
-fn Model.correct(edit self, start: Int, items: [Int]) -> BadCorrection? {
+fn Model.correct(edit self, start: Int, items: [Int]) fails BadCorrection {
   end = start + items.size
-  if start < 0 or end > @items.size { return :outside_stream }
+  if start < 0 or end > @items.size { fail :outside_stream }
   for at in start..end {
-    if @offered.has(at) { return :already_sent }
+    if @offered.has(at) { fail :already_sent }
   }
 
-  if @states[start..end].has(:abandoned) { return :abandoned }
+  if @states[start..end].has(:abandoned) { fail :abandoned }
   @items = @items[..start] + items + @items[end..]
-  none
 }
 
 // What has been offered before goes first, and then the rest of the stream in order.
@@ -88,19 +89,21 @@ table after(report: Report, state: State) -> State? {
   _        | _                              => none
 }
 
-// Returns why the report is refused, if it is.
-fn Model.report(edit self, report: Report, start: Int, end: Int) -> BadRange? {
-  if end < start { return :backward }
-  if start < 0 or end > @items.size { return :outside_stream }
+// Returns the round trip that the report measures, if any.
+fn Model.report(edit self, report: Report, start: Int, end: Int) -> Int? fails BadRange {
+  if end < start { fail :backward }
+  if start < 0 or end > @items.size { fail :outside_stream }
   for at in start..end {
-    if report == :confirm and not @offered.has(at) { return :not_sent }
+    if report == :confirm and not @offered.has(at) { fail :not_sent }
   }
 
-  for at in start..end {
-    if after(report, @states[at]) is some(state) { @states[at] = state }
-  }
+  round_trip = if report == :confirm { @round_trip(start, end) } else { none }
+  for at in start..end { @apply(report, at) }
+  round_trip
+}
 
-  none
+fn Model.apply(edit self, report: Report, at: Int) {
+  if after(report, @states[at]) is some(state) { @states[at] = state }
 }
 
 // What an accepted confirmation of start..end would measure.
@@ -115,56 +118,34 @@ fn Model.round_trip(self, start: Int, end: Int) -> Int? {
   numbers.max().map(newest => @now - @times[newest])
 }
 
-fn Model.lose_numbers(edit self, start: Int, end: Int) -> BadNumbers? {
-  if end < start { return :backward }
-  if start < 0 or end > @times.size { return :no_such_transmission }
+fn Model.lose_numbers(edit self, start: Int, end: Int) fails BadNumbers {
+  if end < start { fail :backward }
+  if start < 0 or end > @times.size { fail :no_such_transmission }
   for at in 0..@states.size {
-    if @owner(at) is some(number) and start <= number < end { _ = @report(:lose, at, at + 1) }
+    if @owner(at) is some(number) and start <= number < end { @apply(:lose, at) }
   }
+}
 
-  none
+fn Model.set_time(edit self, time: Int) fails EarlierTime {
+  if time < @now { fail EarlierTime { time, now: @now } }
+  @now = time
 }
 
 fn Model.expire(edit self, timeout: Int) -> Int {
   expired = @outstanding().filter(sent => @now - sent.time >= timeout)
-  for sent in expired { _ = @lose_numbers(sent.number, sent.number + 1) }
+  for sent in expired { @lose_numbers(sent.number, sent.number + 1) }
   expired.size
 }
 
-fn accepts_time(edit buffer: SendBuffer<Int>, time: Int) -> Bool {
-  buffer.set_time(time) catch _ { return false }
-  true
-}
-
-fn numbers_refusal(edit buffer: SendBuffer<Int>, start: Int, end: Int) -> BadNumbers? {
-  buffer.mark_numbers_lost(start, end) catch reason { return reason }
-  none
-}
-
-fn correction_refusal(edit buffer: SendBuffer<Int>, start: Int, items: [Int]) -> BadCorrection? {
-  buffer.correct(start, items) catch reason { return reason }
-  none
-}
-
-type Answer = accepted | measured(Int) | refused(BadRange)
-
-fn Model.answer(edit self, report: Report, start: Int, end: Int) -> Answer {
-  round_trip = @round_trip(start, end)
-  if @report(report, start, end) is some(reason) { return :refused(reason) }
-  if report == :confirm and round_trip is some(age) { :measured(age) } else { :accepted }
-}
-
-fn answer(edit buffer: SendBuffer<Int>, report: Report, start: Int, end: Int) -> Answer {
+// Makes a report to the real buffer, and returns the round trip that it measures, if any.
+fn tell(edit buffer: SendBuffer<Int>, report: Report, start: Int, end: Int) -> Int? {
   match report {
-    :confirm => {
-      round_trip = buffer.confirm(start, end) catch reason { return :refused(reason) }
-      if round_trip is some(age) { return :measured(age) }
-    }
-    :lose => buffer.mark_lost(start, end) catch reason { return :refused(reason) }
-    :abandon => buffer.abandon(start, end) catch reason { return :refused(reason) }
+    :confirm => return buffer.confirm(start, end)
+    :lose => buffer.mark_lost(start, end)
+    :abandon => buffer.abandon(start, end)
   }
 
-  :accepted
+  none
 }
 
 type Count = Int where 0 <= it <= 12
@@ -174,15 +155,18 @@ type Count = Int where 0 <= it <= 12
 type Distance = Int where -1 <= it <= 40
 
 // The same goes for a range of numbers, which is measured back from the count of transmissions.
-type Span = Int where -1 <= it <= 12
+type NumberDistance = Int where -1 <= it <= 12
+
+// How far the time moves on. A delay of -1 tries to turn it back.
+type Delay = Int where -1 <= it <= 12
 
 type Step =
   | append(Count)
   | correct(Distance, Count)
   | next(Int)
   | report(Report, Distance, Distance)
-  | lose_numbers(Span, Span)
-  | wait(Span)
+  | lose_numbers(NumberDistance, NumberDistance)
+  | wait(Delay)
   | expire(Count)
 
 fn compare(steps: [Step]) {
@@ -197,22 +181,25 @@ fn compare(steps: [Step]) {
       :correct(distance, count) => {
         start = model.items.size - distance
         items = List.filled_by(count, i => -100 * index - i)
-        expect correction_refusal(edit buffer, start, items) == model.correct(start, items)
+        expect outcome(() => buffer.correct(start, items))
+          == outcome(() => model.correct(start, items))
       }
       :next(limit) => expect buffer.next(limit) == model.next(limit)
       :report(report, distance, length) => {
         start = model.items.size - distance
         end = start + length
-        expect answer(edit buffer, report, start, end) == model.answer(report, start, end)
+        expect outcome(() => tell(edit buffer, report, start, end))
+          == outcome(() => model.report(report, start, end))
       }
       :lose_numbers(distance, length) => {
         start = model.times.size - distance
         end = start + length
-        expect numbers_refusal(edit buffer, start, end) == model.lose_numbers(start, end)
+        expect outcome(() => buffer.mark_numbers_lost(start, end))
+          == outcome(() => model.lose_numbers(start, end))
       }
-      :wait(span) => {
-        expect accepts_time(edit buffer, model.now + span) == (span >= 0)
-        if span >= 0 { model.now += span }
+      :wait(delay) => {
+        time = model.now + delay
+        expect outcome(() => buffer.set_time(time)) == outcome(() => model.set_time(time))
       }
       :expire(timeout) => expect buffer.expire(timeout) == model.expire(timeout)
     }
