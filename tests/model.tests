@@ -216,44 +216,35 @@ fn compare(steps: [Step]) {
   }
 }
 
+fn random_step(edit rng: random.Rng) -> Step {
+  match rng.below(30) {
+    0..=1 => :append(rng.below(13))
+    2..=5 => :correct(rng.below(42) - 1, rng.below(7))
+    6..=12 => :next(random_limit(edit rng))
+    13..=15 => :report(:confirm, rng.below(41), rng.below(9))
+    16..=17 => :report(:abandon, rng.below(41), rng.below(5))
+    18..=21 => :report(:lose, rng.below(41), rng.below(9))
+    22..=24 => :lose_numbers(rng.below(13), rng.below(4))
+    25..=28 => :wait(rng.below(4) - 1)
+    else => :expire(rng.below(13))
+  }
+}
+
+// Limits come from a window or a peer, so some are below 0, or huge. Most are small, which leaves
+// unsent items to be corrected.
+fn random_limit(edit rng: random.Rng) -> Int {
+  match rng.below(10) {
+    0 => Int.min_value() >> rng.below(64)
+    1 => Int.max_value() >> rng.below(64)
+    else => rng.below(6)
+  }
+}
+
 test "it agrees with the model on any steps" (steps: List<Step>) { compare(steps) }
 
 // Generated lists are short, and many of their reports are refused. These runs are long, and their
 // reports are mostly small and valid, which breaks the stream into many ranges.
 test "it agrees with the model on long runs" {
-  var rng = random.new(each(0..20))
+  var rng = random.new(each(0..80))
   compare(List.filled_by(500, _ => random_step(edit rng)))
-}
-
-// Only unsent items can be corrected, so these runs append more, and keep many of those waiting.
-test "it agrees with the model on long runs with corrections" {
-  var rng = random.new(each(0..10))
-  compare(List.filled_by(500, _ => match rng.below(20) {
-    0 => :append(rng.below(13))
-    1..=6 => :correct(rng.below(42) - 1, rng.below(7))
-    else => random_step(edit rng)
-  }))
-}
-
-// Limits come from a window or a peer, so these runs mix in ones that are below 0, or huge.
-test "it agrees with the model on long runs with limits of every size" {
-  var rng = random.new(each(0..10))
-  compare(List.filled_by(500, _ => match rng.below(10) {
-    0 => :next(Int.min_value() >> rng.below(64))
-    1 => :next(Int.max_value() >> rng.below(64))
-    else => random_step(edit rng)
-  }))
-}
-
-fn random_step(edit rng: random.Rng) -> Step {
-  match rng.below(17) {
-    0 => :append(rng.below(13))
-    1..=4 => :next(rng.below(6))
-    5..=6 => :report(:confirm, rng.below(41), rng.below(9))
-    7 => :report(:abandon, rng.below(41), rng.below(5))
-    8..=10 => :report(:lose, rng.below(41), rng.below(9))
-    11..=12 => :lose_numbers(rng.below(13), rng.below(4))
-    13..=15 => :wait(rng.below(4) - 1)
-    else => :expire(rng.below(13))
-  }
 }
