@@ -48,8 +48,8 @@ pub fn RangeSet.is_empty(self) -> Bool {
 pub fn RangeSet.has(self, offset: Int) -> Bool {
   claim result == @holds(offset)
 
-  entry = @start_by_end.iter().greater_than(offset).next() else return false
-  entry.value <= offset
+  range = @first_past(offset) else return false
+  range.start <= offset
 }
 
 // Whether any offset in start..end is in the set.
@@ -57,7 +57,7 @@ pub fn RangeSet.has_any(self, start: Int, end: Int) -> Bool {
   claim result == any offset in start..end { @holds(offset) }
 
   if start >= end { return false }
-  range = @first_reaching(start + 1) else return false
+  range = @first_past(start) else return false
   prove @holds(max(start, range.start))
   range.start < end
 }
@@ -94,8 +94,9 @@ pub fn RangeSet.add(edit self, start: Int, end: Int) {
 
   if start >= end { return }
 
+  // A range that holds `low - 1` touches the new one, so the search starts there.
   var low = start, high = end
-  while @first_reaching(low) is some(neighbor) and neighbor.start <= high {
+  while @first_past(low - 1) is some(neighbor) and neighbor.start <= high {
     invariant 0 <= low <= start and end <= high
     invariant every offset: Int {
       (@holds(offset) or low <= offset < high)
@@ -160,19 +161,19 @@ pub fn RangeSet.move_to(edit self, edit other: RangeSet, start: Int, end: Int) {
   }
 }
 
-// Returns the lowest range that ends at the offset or after it.
-fn RangeSet.first_reaching(self, offset: Int) -> Range? {
+// Returns the lowest range that holds the offset or a higher one.
+fn RangeSet.first_past(self, offset: Int) -> Range? {
   claim if result is some(range) {
-    range.end >= offset and any entry in @start_by_end.entries() {
+    range.end > offset and any entry in @start_by_end.entries() {
       entry.key == range.end and entry.value == range.start
     }
   }
 
   claim every entry in @start_by_end.entries() {
-    if entry.key >= offset { result is some(range) and range.end <= entry.key }
+    if entry.key > offset { result is some(range) and range.end <= entry.key }
   }
 
-  entry = try @start_by_end.iter().at_least(offset).next()
+  entry = try @start_by_end.iter().greater_than(offset).next()
   Range { start: entry.value, end: entry.key }
 }
 
@@ -196,7 +197,7 @@ fn RangeSet.cut_first(edit self, start: Int, end: Int) -> Range? {
   }
 
   if start >= end { return none }
-  whole = try @first_reaching(start + 1)
+  whole = try @first_past(start)
   if whole.start >= end { return none }
 
   if whole.end > end {
