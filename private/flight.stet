@@ -3,6 +3,11 @@
 // It's kept as stretches, which can be found by offset or by number. A call costs a few searches
 // for each stretch that it changes. A transmission has no record apart from its stretches, so one
 // that's no longer outstanding takes no room.
+//
+// It's much like a RangeSet, but they're two types to save memory and time. A stretch needs an
+// offer and an entry in a second map, which make it about four times the size of a range, and
+// neighboring stretches can't be joined. `remove`, `move_to` and `cut_first` each say why they
+// aren't shared.
 import sorted { SortedMap }
 import ./range_set { RangeSet }
 
@@ -143,7 +148,8 @@ pub fn Flight.add(edit self, start: Int, end: Int, offer: Offer) {
   @size += end - start
 }
 
-// Removes whichever offsets in start..end are in the set.
+// Removes whichever offsets in start..end are in the set. Unlike RangeSet's, it sums up their
+// offers on the way, which would otherwise take a second pass.
 pub fn Flight.remove(edit self, start: Int, end: Int) -> Removed {
   claim every offset: Int {
     @offer_at(offset) == if start <= offset < end { none } else { (old self).offer_at(offset) }
@@ -181,6 +187,9 @@ pub spec fn Flight.sums_up(self, removed: Removed, start: Int, end: Int) -> Bool
 }
 
 // Moves whichever offsets in start..end are in the set to another one.
+//
+// RangeSet has the same loop. One copy on a trait would cost a proof, since the prover won't use
+// `cut_first`'s claims there to show that `other.add` is never given a negative offset.
 pub fn Flight.move_to(edit self, edit other: RangeSet, start: Int, end: Int) {
   claim every offset: Int {
     @offer_at(offset) == if start <= offset < end { none } else { (old self).offer_at(offset) }
@@ -276,6 +285,9 @@ fn Flight.delete(edit self, stretch: Stretch) {
 }
 
 // Finds the lowest stretch that overlaps start..end, and removes and returns the part that does.
+//
+// It deletes the whole stretch and adds back what's left, to keep the index and the size in step.
+// RangeSet's shortens a range in place, which takes fewer searches.
 fn Flight.cut_first(edit self, start: Int, end: Int) -> Stretch? {
   claim if result is some(part) { 0 <= part.start and start <= part.start < part.end <= end }
   claim every offset: Int {

@@ -2,6 +2,9 @@
 //
 // Every range here includes its start and excludes its end. A call costs one search for each
 // range that it changes, however many offsets those hold.
+//
+// A Flight has its own `remove`, `move_to` and `cut_first`, and flight.stet says why. A fix to one
+// of those here may be needed there too.
 import sorted { SortedMap }
 
 pub data Range { start: Int, end: Int }
