@@ -95,7 +95,7 @@ pub fn only_a_correction_changes_an_item(
   buffer.append(items)
   var latest = items[index]
   for call in calls {
-    invariant offset < buffer.appended().size and buffer.appended()[offset] == latest
+    invariant offset < buffer.stream().size and buffer.stream()[offset] == latest
 
     if call is :correct(start, fresh) {
       buffer.correct(start, fresh) catch _ { continue }
@@ -128,7 +128,7 @@ pub fn resend_carries_the_same_item(
   :items(items) = first.content else return true
   item = items[offset - first.start]
   for call in calls {
-    invariant offset < buffer.sent and buffer.appended()[offset] == item
+    invariant offset < buffer.sent and buffer.stream()[offset] == item
 
     piece = make(edit buffer, call) else continue
     if covers(piece, offset)
@@ -145,14 +145,14 @@ pub fn resend_carries_the_same_item(
 // types that it's used with, so this also has each call's own claims proved for items that own
 // memory.
 pub fn other_calls_leave_texts_alone(edit buffer: SendBuffer<Text>, call: Call<Text>) {
-  claim call is :append(_) | :correct(_, _) or identical(buffer.appended(), (old buffer).appended())
+  claim call is :append(_) | :correct(_, _) or identical(buffer.stream(), (old buffer).stream())
 
   _ = make(edit buffer, call)
 }
 
 // The same goes for items that hold nothing, as when a sender only tracks offsets.
 pub fn other_calls_leave_units_alone(edit buffer: SendBuffer<()>, call: Call<()>) {
-  claim call is :append(_) | :correct(_, _) or identical(buffer.appended(), (old buffer).appended())
+  claim call is :append(_) | :correct(_, _) or identical(buffer.stream(), (old buffer).stream())
 
   _ = make(edit buffer, call)
 }

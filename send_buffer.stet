@@ -174,11 +174,11 @@ pub type SendBuffer<Item: Owned + Copy> {
     }
   }
 
-  claim every method except [append, correct] { identical(@appended(), (old self).appended()) }
+  claim every method except [append, correct] { identical(@stream(), (old self).stream()) }
 
   // Once an item has been offered it never changes, so a resend is the same as the original.
   claim every method {
-    identical(@appended()[..old @sent], (old self).appended()[..old @sent])
+    identical(@stream()[..old @sent], (old self).stream()[..old @sent])
   }
 
   claim every method except [next] { @sent == old @sent and @transmissions == old @transmissions }
@@ -192,7 +192,7 @@ pub type SendBuffer<Item: Owned + Copy> {
   }
 
 pub fn SendBuffer.new() -> SendBuffer<Item> {
-  claim result.appended().size == 0 and result.is_compact()
+  claim result.stream().size == 0 and result.is_compact()
   claim result.transmissions == 0 and result.now == 0
 
   SendBuffer { storage: Storage.new() }
@@ -200,7 +200,7 @@ pub fn SendBuffer.new() -> SendBuffer<Item> {
 
 // The offset that the next item will get, which is also how many have been appended.
 pub fn SendBuffer.end(self) -> Int {
-  claim result == @appended().size
+  claim result == @stream().size
 
   @storage.end
 }
@@ -299,7 +299,7 @@ pub fn SendBuffer.set_time(edit self, time: Int) fails EarlierTime {
 
 // Copies items to the end of the stream.
 pub fn SendBuffer.append(edit self, items: [Item]) {
-  claim identical(@appended(), (old self).appended() + items)
+  claim identical(@stream(), (old self).stream() + items)
   claim every offset: Int {
     @state_at(offset)
       == if (old self).end() <= offset < @end() { :unsent } else { (old self).state_at(offset) }
@@ -313,7 +313,7 @@ pub fn SendBuffer.append(edit self, items: [Item]) {
 // Copies items over the same number of items, starting at an offset. All of those have to be
 // unsent, or else none is changed.
 pub fn SendBuffer.correct(edit self, start: Int, items: [Item]) fails BadCorrection {
-  spec before = (old self).appended()
+  spec before = (old self).stream()
   spec end = start + items.size
   spec is_inside = 0 <= start and end <= before.size
 
@@ -324,7 +324,7 @@ pub fn SendBuffer.correct(edit self, start: Int, items: [Item]) fails BadCorrect
 
   // Just the named items change, and no offset's state does.
   claim if succeeds {
-    identical(@appended(), before[..start] + items + before[end..])
+    identical(@stream(), before[..start] + items + before[end..])
   }
 
   claim every offset: Int { @state_at(offset) == (old self).state_at(offset) }
@@ -354,7 +354,7 @@ pub fn SendBuffer.next(edit self, limit: Int) -> Piece<Item>? {
   // A piece has the stream's items at its offsets, and they fit the limit.
   claim if result is some(piece) { 0 <= piece.start < piece.end <= @end() }
   claim if result is some(piece) and piece.content is :items(items) {
-    items.size <= limit and identical(items, @appended()[piece.start..piece.end])
+    items.size <= limit and identical(items, @stream()[piece.start..piece.end])
   }
 
   // All of a piece was waiting and is now in flight, and nothing else changes.
@@ -478,14 +478,14 @@ pub fn SendBuffer.confirm(edit self, start: Int, end: Int) -> ignorable Int? fai
   // Believing this would drop items that nobody has received.
   if start < end and end > @sent { fail :not_sent }
 
-  items = @in_flight.remove(start, end)
+  item_offers = @in_flight.remove(start, end)
   had_lost = @lost.remove(start, end)
   had_abandoned = @abandoned.remove(start, end)
   had_skip = @skip_in_flight.remove(start, end).latest_time is not none
   @storage.release_before(@front())
 
-  if items.has_resend or had_lost or had_abandoned or had_skip { return none }
-  items.latest_time.map(time => @now - time)
+  if item_offers.has_resend or had_lost or had_abandoned or had_skip { return none }
+  item_offers.latest_time.map(time => @now - time)
 }
 
 // Records that whatever is in flight in start..end has to be offered again. The range's other
@@ -531,10 +531,11 @@ pub fn SendBuffer.expire(edit self, timeout: Timeout) -> ignorable Int {
   claim every offset: Int {
     before = (old self).state_at(offset)
     @state_at(offset)
-      == if (old self).is_due(offset, timeout) { after_loss(before) } else { before }
+      == if (old self).is_offset_due(offset, timeout) { after_loss(before) } else { before }
   }
 
-  claim result == range_list(0, @transmissions).count(number => (old self).has_due(number, timeout))
+  claim result
+    == range_list(0, @transmissions).count(number => (old self).is_number_due(number, timeout))
 
   var count = 0
   spec var done = 0
@@ -547,23 +548,24 @@ pub fn SendBuffer.expire(edit self, timeout: Timeout) -> ignorable Int {
     invariant every offset: Int {
       before = (old self).state_at(offset)
       if (old self).offer_at(offset) is some(offer) and offer.number < done {
-        (old self).is_due(offset, timeout) and @state_at(offset) == after_loss(before)
+        (old self).is_offset_due(offset, timeout) and @state_at(offset) == after_loss(before)
       } else {
         @state_at(offset) == before and @offer_at(offset) == (old self).offer_at(offset)
       }
     }
 
-    invariant count == range_list(0, done).count(number => (old self).has_due(number, timeout))
+    invariant count
+      == range_list(0, done).count(number => (old self).is_number_due(number, timeout))
     decreases @transmissions - done
 
-    prove (old self).has_due(oldest.number, timeout)
-    proof count_stays(done, oldest.number, number => (old self).has_due(number, timeout))
+    prove (old self).is_number_due(oldest.number, timeout)
+    proof count_stays(done, oldest.number, number => (old self).is_number_due(number, timeout))
     spec done = oldest.number + 1
     @lose_numbers(oldest.number, oldest.number + 1)
     count += 1
   }
 
-  proof count_stays(done, @transmissions, number => (old self).has_due(number, timeout))
+  proof count_stays(done, @transmissions, number => (old self).is_number_due(number, timeout))
   count
 }
 
@@ -601,8 +603,8 @@ fn SendBuffer.check_range(self, start: Int, end: Int) fails BadRange {
 
 // The claims above are written in terms of these definitions, which are never compiled.
 
-// Every item that was ever appended, as last corrected, including those that have been freed.
-pub spec fn SendBuffer.appended(self) -> [Item] { @storage.history() }
+// The item at every offset, as last corrected, including those that have been freed.
+pub spec fn SendBuffer.stream(self) -> [Item] { @storage.stream() }
 
 pub spec fn SendBuffer.state_at(self, offset: Int) -> State? {
   if @unsent.holds(offset) { return :unsent }
@@ -610,7 +612,7 @@ pub spec fn SendBuffer.state_at(self, offset: Int) -> State? {
   if @lost.holds(offset) { return :lost }
   if @abandoned.holds(offset) { return :abandoned }
   if @skip_in_flight.holds(offset) { return :skip_in_flight }
-  if 0 <= offset < @appended().size { :confirmed } else { none }
+  if 0 <= offset < @stream().size { :confirmed } else { none }
 }
 
 // The transmission that an offset belongs to.
@@ -627,14 +629,14 @@ pub spec fn SendBuffer.age_at(self, offset: Int) -> Int? {
 }
 
 // Whether the offset belongs to a transmission that's at least this old.
-pub spec fn SendBuffer.is_due(self, offset: Int, timeout: Int) -> Bool {
+pub spec fn SendBuffer.is_offset_due(self, offset: Int, timeout: Int) -> Bool {
   @age_at(offset) is some(age) and age >= timeout
 }
 
 // Whether the transmission with this number is outstanding, and at least this old.
-pub spec fn SendBuffer.has_due(self, number: Int, timeout: Int) -> Bool {
+pub spec fn SendBuffer.is_number_due(self, number: Int, timeout: Int) -> Bool {
   any offset: Int {
-    @transmission_at(offset)?.number == number and @is_due(offset, timeout)
+    @transmission_at(offset)?.number == number and @is_offset_due(offset, timeout)
   }
 }
 

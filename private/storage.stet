@@ -9,40 +9,41 @@ pub type Storage<Item: Owned + Copy> {
   items: List<Item> = [],
   // The most items that the block has held since it was last shrunk.
   peak_size: Size = 0,
-  // The latest item at every offset, freed or not. Only proofs have this, so it takes no memory.
-  kept: ProofOnly<List<Kept<Item>>> = proof_only([]),
+  // What `stream()` returns. Only proofs have this, so it takes no memory.
+  wrapped_stream: ProofOnly<List<Wrapped<Item>>> = proof_only([]),
 }
-  claim 0 <= @start and @start + @items.size == @end == @kept.size
-  claim identical(@items, items_of(@kept)[@start..])
+  claim 0 <= @start and @start + @items.size == @end == @wrapped_stream.size
+  claim identical(@items, unwrap(@wrapped_stream)[@start..])
 
 // A Text or a List that's directly in a proof's list may be of any size, so it might not be an
 // Item. One that's in a record has the limits of ordinary code.
-data Kept<Item> { item: Item }
+data Wrapped<Item> { item: Item }
 
 // This is a `map`, but the prover can't follow a claim's `map` whose closure returns `()`.
-spec fn items_of<Item: Owned + Copy>(all: [Kept<Item>]) -> [Item] {
-  all.flat_map(kept => [kept.item])
+spec fn unwrap<Item: Owned + Copy>(all: [Wrapped<Item>]) -> [Item] {
+  all.flat_map(wrapped => [wrapped.item])
 }
 
-pub spec fn Storage.history(self) -> [Item] { items_of(@kept) }
+// The latest item at every offset, freed or not.
+pub spec fn Storage.stream(self) -> [Item] { unwrap(@wrapped_stream) }
 
 pub fn Storage.new() -> Storage<Item> {
-  claim result.start == 0 and result.history().size == 0
+  claim result.start == 0 and result.stream().size == 0
 
   Storage {}
 }
 
 pub fn Storage.append(edit self, items: [Item]) {
-  claim identical(@history(), (old self).history() + items) and @start == old @start
+  claim identical(@stream(), (old self).stream() + items) and @start == old @start
 
   @end = @end.checked_add(items.size) else panic("no stream reaches 2^63 items")
   @items.extend(items)
-  @kept = proof_only(@kept + items.map(item => Kept { item }))
+  @wrapped_stream = proof_only(@wrapped_stream + items.map(item => Wrapped { item }))
 }
 
 pub fn Storage.slice(self, start: Int, end: Int) -> [Item] {
   require @start <= start <= end <= @end
-  claim identical(result, @history()[start..end])
+  claim identical(result, @stream()[start..end])
 
   @items[start - @start..end - @start]
 }
@@ -50,21 +51,23 @@ pub fn Storage.slice(self, start: Int, end: Int) -> [Item] {
 // Copies items over the same number of items, starting at an offset.
 pub fn Storage.overwrite(edit self, start: Int, items: [Item]) {
   require @start <= start <= @end - items.size
-  spec before = old @history()
+  spec before = old @stream()
 
-  claim identical(@history(), before[..start] + items + before[start + items.size..])
+  claim identical(@stream(), before[..start] + items + before[start + items.size..])
   claim @start == old @start and @end == old @end
 
   end = start + items.size
   for index, item in items { @items[start - @start + index] = item }
-  @kept = proof_only(@kept[..start] + items.map(item => Kept { item }) + @kept[end..])
+  @wrapped_stream = proof_only(
+    @wrapped_stream[..start] + items.map(item => Wrapped { item }) + @wrapped_stream[end..]
+  )
 }
 
 // Gives up the items before an offset. Freeing them means moving the rest down, so that
 // waits until they're at least half of all the items. Each move is then paid for by a freed item.
 pub fn Storage.release_before(edit self, offset: Int) {
   require @start <= offset <= @end
-  claim identical(@history(), (old self).history()) and @start <= offset
+  claim identical(@stream(), (old self).stream()) and @start <= offset
 
   // The released items are all freed once they're at least half, and until then none is.
   claim @start == if offset - old @start >= @end - offset { offset } else { old @start }
