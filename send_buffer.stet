@@ -415,14 +415,14 @@ pub fn SendBuffer.next(edit self, limit: Int) -> Piece<Item>? {
     }
   }
 
+  // Lost offsets are all below `sent`, and unsent ones never are, so this set has the lowest item
+  // that's waiting. A skip only goes first if it's lower still.
   edit source = if @lost.is_empty() { @unsent } else { @lost }
   if @abandoned.first() is some(skip) and skip.start < (source.lowest() else @storage.end) {
-    number = take_number(edit @transmissions)
-    offer = Offer { number, time: @now, is_resend: skip.start < @sent }
+    offer = record_offer(edit @transmissions, edit @sent, skip.start, skip.end, @now)
     @abandoned.remove(skip.start, skip.end)
     @skip_in_flight.add(skip.start, skip.end, offer)
-    @sent = max(@sent, skip.end)
-    return Piece { number, start: skip.start, end: skip.end, content: :skip }
+    return Piece { number: offer.number, start: skip.start, end: skip.end, content: :skip }
   }
 
   waiting = try source.first()
@@ -430,17 +430,19 @@ pub fn SendBuffer.next(edit self, limit: Int) -> Piece<Item>? {
 
   start = waiting.start
   end = start + min(limit, waiting.end - start)
-  number = take_number(edit @transmissions)
+  offer = record_offer(edit @transmissions, edit @sent, start, end, @now)
   source.remove(start, end)
-  @in_flight.add(start, end, Offer { number, time: @now, is_resend: start < @sent })
-  @sent = max(@sent, end)
-  Piece { number, start, end, content: :items(@storage.slice(start, end)) }
+  @in_flight.add(start, end, offer)
+  Piece { number: offer.number, start, end, content: :items(@storage.slice(start, end)) }
 }
 
-fn take_number(edit count: Int) -> Int {
-  number = count
-  count = count.checked_add(1) else panic("no stream reaches 2^63 transmissions")
-  number
+// Gives a piece of start..end the next number, and moves `sent` past it. This isn't a method,
+// because the buffer's claims don't hold again until the piece's offsets are in flight.
+fn record_offer(edit transmissions: Int, edit sent: Int, start: Int, end: Int, time: Int) -> Offer {
+  offer = Offer { number: transmissions, time, is_resend: start < sent }
+  transmissions = transmissions.checked_add(1) else panic("no stream reaches 2^63 transmissions")
+  sent = max(sent, end)
+  offer
 }
 
 // Records that the receiver has start..end, even if it had been reported lost. The range needn't
