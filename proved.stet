@@ -36,6 +36,13 @@ inline fn make<Item: Owned + Copy>(
 
 fn covers(piece: Piece<u8>, offset: Int) -> Bool { piece.start <= offset < piece.end }
 
+// Whether the piece offers an item at the offset, and it isn't this one.
+fn has_other_item(piece: Piece<u8>, offset: Int, item: u8) -> Bool {
+  covers(piece, offset)
+    and piece.content is :items(offered)
+    and offered.get(offset - piece.start) != item
+}
+
 // A confirmed offset is never offered again, as an item or as a skip.
 pub fn confirmed_is_never_offered(
   edit buffer: SendBuffer<u8>,
@@ -104,11 +111,7 @@ pub fn only_a_correction_changes_an_item(
     }
 
     piece = make(edit buffer, call) else continue
-    if covers(piece, offset)
-        and piece.content is :items(offered)
-        and offered.get(offset - piece.start) != latest {
-      return false
-    }
+    if has_other_item(piece, offset, latest) { return false }
   }
 
   true
@@ -131,30 +134,32 @@ pub fn resend_carries_the_same_item(
     invariant offset < buffer.sent and buffer.stream()[offset] == item
 
     piece = make(edit buffer, call) else continue
-    if covers(piece, offset)
-        and piece.content is :items(offered)
-        and offered.get(offset - piece.start) != item {
-      return false
-    }
+    if has_other_item(piece, offset, item) { return false }
   }
 
   true
 }
 
-// Only an append or a correction changes the stream. A generic function is only proved for the
-// types that it's used with, so this also has each call's own claims proved for items that own
-// memory.
-pub fn other_calls_leave_texts_alone(edit buffer: SendBuffer<Text>, call: Call<Text>) {
+// Only an append or a correction changes the stream.
+fn other_calls_leave_the_stream_alone<Item: Owned + Copy>(
+  edit buffer: SendBuffer<Item>,
+  call: Call<Item>,
+) {
   claim call is :append(_) | :correct(_, _) or identical(buffer.stream(), (old buffer).stream())
 
   _ = make(edit buffer, call)
 }
 
-// The same goes for items that hold nothing, as when a sender only tracks offsets.
-pub fn other_calls_leave_units_alone(edit buffer: SendBuffer<()>, call: Call<()>) {
-  claim call is :append(_) | :correct(_, _) or identical(buffer.stream(), (old buffer).stream())
-
-  _ = make(edit buffer, call)
+// A generic function is only proved for the types that it's used with. This has the law above, and
+// each call's own claims, proved for items that own memory and for items that hold nothing.
+pub fn prove_calls_for_texts_and_units(
+  edit texts: SendBuffer<Text>,
+  text_call: Call<Text>,
+  edit units: SendBuffer<()>,
+  unit_call: Call<()>,
+) {
+  other_calls_leave_the_stream_alone(edit texts, text_call)
+  other_calls_leave_the_stream_alone(edit units, unit_call)
 }
 
 // No call panics, whatever range or limit a peer gives, unless an append would take the stream past
@@ -189,19 +194,9 @@ pub fn negative_limit_is_like_zero(
   buffer.next(limit) == twin.next(0)
 }
 
-// The buffer never stalls: until everything is confirmed, a loss report for the whole stream leaves
-// it with a piece to offer.
-pub fn timeout_gives_a_piece(edit buffer: SendBuffer<u8>, limit: Int) -> Bool {
-  require limit > 0
-  claim succeeds and result
-
-  if buffer.is_all_confirmed() { return true }
-  buffer.mark_lost(0, buffer.end())
-  buffer.next(limit) is not none
-}
-
-// Whatever has happened so far, one timeout and then a link that works are enough to finish the
-// stream. Each piece can be confirmed, and the pieces run out.
+// The buffer never stalls. Whatever has happened so far, a loss report for the whole stream and
+// then a link that works are enough to finish it. Each piece can be confirmed, and the pieces run
+// out.
 pub fn working_link_finishes_the_stream(edit buffer: SendBuffer<u8>, limit: Int) -> Bool {
   require limit > 0
   claim succeeds and result
