@@ -43,6 +43,8 @@ fn has_other_item(piece: Piece<u8>, offset: Int, item: u8) -> Bool {
     and offered.get(offset - piece.start) != item
 }
 
+// ---- States ----
+
 // A confirmed offset is never offered again, as an item or as a skip.
 pub fn confirmed_is_never_offered(
   edit buffer: SendBuffer<u8>,
@@ -86,6 +88,22 @@ pub fn abandoned_is_only_skipped(
 
   true
 }
+
+// Whatever a peer reports, an offset never counts as confirmed unless a piece has covered it.
+pub fn confirmed_was_offered(offset: Size, calls: [Call<u8>]) -> Bool {
+  claim result
+
+  var buffer = SendBuffer<u8>.new(), was_offered = false
+  for call in calls {
+    invariant was_offered == (offset < buffer.sent)
+
+    if make(edit buffer, call) is some(piece) and covers(piece, offset) { was_offered = true }
+  }
+
+  was_offered or buffer.state(offset) != :confirmed
+}
+
+// ---- Items and corrections ----
 
 // Whenever an item's offset is offered with items, that item is the one in its place, or else the
 // one from the latest correction that named the offset and was accepted.
@@ -162,37 +180,57 @@ pub fn prove_calls_for_texts_and_units(
   other_calls_leave_the_stream_alone(edit units, unit_call)
 }
 
-// No call panics, whatever range or limit a peer gives, unless an append would take the stream past
-// the largest offset, or a piece past the largest number. The exception is SortedMap's own check
-// that it can count its entries.
-pub fn no_call_panics(edit buffer: SendBuffer<u8>, call: Call<u8>, offset: Int) {
-  require if call is :append(items) { items.size <= Int.max_value() - buffer.end() }
-  require if call is :next(_) { buffer.transmissions < Int.max_value() }
-  claim never panics except [sorted.SortedMap.count_one_more]
+// ---- Losses and expiry ----
 
-  _ = make(edit buffer, call)
-  _ = (
-    buffer.state(offset),
-    buffer.end(),
-    buffer.front(),
-    buffer.backlog(),
-    buffer.is_all_confirmed(),
-    buffer.oldest(),
-    buffer.items_in_flight(),
-  )
-}
-
-// A limit below 0 gives the same answer as a limit of 0, and leaves the same buffer.
-pub fn negative_limit_is_like_zero(
+// One drop costs one resend. Once a piece has taken an offset over, and whatever calls follow, the
+// offset is left alone by a loss report for earlier numbers, and by a timeout that only earlier
+// transmissions have reached.
+pub fn stale_loss_leaves_a_resend_alone(
   edit buffer: SendBuffer<u8>,
-  edit twin: SendBuffer<u8>,
   limit: Int,
+  offset: Int,
+  calls: [Call<u8>],
+  start: Int,
+  end: Int,
+  timeout: Timeout,
 ) -> Bool {
-  require limit < 0
-  claim if identical(old buffer, old twin) { result and identical(buffer, twin) }
+  claim result
 
-  buffer.next(limit) == twin.next(0)
+  offered_at = buffer.now
+  resend = buffer.next(limit) else return true
+  if not covers(resend, offset) { return true }
+  for call in calls {
+    invariant buffer.transmissions > resend.number and buffer.now >= offered_at
+    invariant if buffer.transmission_at(offset) is some(owner) {
+      owner.number >= resend.number and owner.time >= offered_at
+    }
+
+    _ = make(edit buffer, call)
+  }
+
+  before = buffer.state(offset)
+  if end <= resend.number {
+    buffer.mark_numbers_lost(start, end) catch _ {}
+  }
+
+  if buffer.now - offered_at < timeout { buffer.expire(timeout) }
+  buffer.state(offset) == before
 }
+
+// One timer is enough. Expiry takes nothing until the oldest transmission is due, and then takes
+// it.
+pub fn oldest_expires_first(edit buffer: SendBuffer<u8>, timeout: Timeout, offset: Int) -> Bool {
+  claim result
+
+  before = buffer.state(offset)
+  oldest = buffer.oldest() else return before is not some(:in_flight | :skip_in_flight)
+  is_due = buffer.now - oldest.time >= timeout
+  buffer.expire(timeout)
+  if not is_due { return buffer.state(offset) == before }
+  buffer.oldest()?.number != oldest.number
+}
+
+// ---- Finishing the stream ----
 
 // The buffer never stalls. Whatever has happened so far, a loss report for the whole stream and
 // then a link that works are enough to finish it. Each piece can be confirmed, and the pieces run
@@ -244,64 +282,36 @@ fn confirm_each_piece(edit buffer: SendBuffer<u8>, limit: Int) -> Bool {
   buffer.is_all_confirmed()
 }
 
-// Whatever a peer reports, an offset never counts as confirmed unless a piece has covered it.
-pub fn confirmed_was_offered(offset: Size, calls: [Call<u8>]) -> Bool {
-  claim result
+// ---- Panics and limits ----
 
-  var buffer = SendBuffer<u8>.new(), was_offered = false
-  for call in calls {
-    invariant was_offered == (offset < buffer.sent)
+// No call panics, whatever range or limit a peer gives, unless an append would take the stream past
+// the largest offset, or a piece past the largest number. The exception is SortedMap's own check
+// that it can count its entries.
+pub fn no_call_panics(edit buffer: SendBuffer<u8>, call: Call<u8>, offset: Int) {
+  require if call is :append(items) { items.size <= Int.max_value() - buffer.end() }
+  require if call is :next(_) { buffer.transmissions < Int.max_value() }
+  claim never panics except [sorted.SortedMap.count_one_more]
 
-    if make(edit buffer, call) is some(piece) and covers(piece, offset) { was_offered = true }
-  }
-
-  was_offered or buffer.state(offset) != :confirmed
+  _ = make(edit buffer, call)
+  _ = (
+    buffer.state(offset),
+    buffer.end(),
+    buffer.front(),
+    buffer.backlog(),
+    buffer.is_all_confirmed(),
+    buffer.oldest(),
+    buffer.items_in_flight(),
+  )
 }
 
-// One drop costs one resend. Once a piece has taken an offset over, and whatever calls follow, the
-// offset is left alone by a loss report for earlier numbers, and by a timeout that only earlier
-// transmissions have reached.
-pub fn stale_loss_leaves_a_resend_alone(
+// A limit below 0 gives the same answer as a limit of 0, and leaves the same buffer.
+pub fn negative_limit_is_like_zero(
   edit buffer: SendBuffer<u8>,
+  edit twin: SendBuffer<u8>,
   limit: Int,
-  offset: Int,
-  calls: [Call<u8>],
-  start: Int,
-  end: Int,
-  timeout: Timeout,
 ) -> Bool {
-  claim result
+  require limit < 0
+  claim if identical(old buffer, old twin) { result and identical(buffer, twin) }
 
-  offered_at = buffer.now
-  resend = buffer.next(limit) else return true
-  if not covers(resend, offset) { return true }
-  for call in calls {
-    invariant buffer.transmissions > resend.number and buffer.now >= offered_at
-    invariant if buffer.transmission_at(offset) is some(owner) {
-      owner.number >= resend.number and owner.time >= offered_at
-    }
-
-    _ = make(edit buffer, call)
-  }
-
-  before = buffer.state(offset)
-  if end <= resend.number {
-    buffer.mark_numbers_lost(start, end) catch _ {}
-  }
-
-  if buffer.now - offered_at < timeout { buffer.expire(timeout) }
-  buffer.state(offset) == before
-}
-
-// One timer is enough. Expiry takes nothing until the oldest transmission is due, and then takes
-// it.
-pub fn oldest_expires_first(edit buffer: SendBuffer<u8>, timeout: Timeout, offset: Int) -> Bool {
-  claim result
-
-  before = buffer.state(offset)
-  oldest = buffer.oldest() else return before is not some(:in_flight | :skip_in_flight)
-  is_due = buffer.now - oldest.time >= timeout
-  buffer.expire(timeout)
-  if not is_due { return buffer.state(offset) == before }
-  buffer.oldest()?.number != oldest.number
+  buffer.next(limit) == twin.next(0)
 }
