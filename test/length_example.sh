@@ -2,12 +2,7 @@
 # Copies the README's length example into a program of its own, as a user would, and runs it.
 set -eu
 
-package=$PWD
-scratch=$(mktemp -d)
-trap 'rm -rf "$scratch"' EXIT
-stet new "$scratch/user" tool empty
-cd "$scratch/user"
-stet add "$package" net/send_buffer
+. test/new_user_program.sh
 
 # The example is the code under the heading "Corrections".
 example() {

@@ -3,12 +3,7 @@
 # for the user's type of item, so it can fail where the package's own proofs pass.
 set -eu
 
-package=$PWD
-scratch=$(mktemp -d)
-trap 'rm -rf "$scratch"' EXIT
-stet new "$scratch/user" tool empty
-cd "$scratch/user"
-stet add "$package" net/send_buffer
+. test/new_user_program.sh
 
 cat >src/main.stet <<'END'
 import net/send_buffer { SendBuffer }
