@@ -116,14 +116,16 @@ fn corrected_texts_are_freed() -> Bool {
 }
 
 fn main() -> u8 {
-  // These two go first, since memory that the others had freed could hide their growth.
-  outage = long_outage_takes_no_memory()
-  corrections = corrections_take_no_memory()
-  confirmed = bursts_are_given_back(is_abandoned: false)
-  abandoned = bursts_are_given_back(is_abandoned: true)
-  texts = long_stream_of_texts_is_freed()
-  skips = limit_holds_when_skips_are_ignored()
-  corrected_texts = corrected_texts_are_freed()
-  passed = [outage, corrections, confirmed, abandoned, texts, skips, corrected_texts]
+  passed = [
+    // These two go first, since memory that the others had freed could hide their growth.
+    long_outage_takes_no_memory(),
+    corrections_take_no_memory(),
+    bursts_are_given_back(is_abandoned: false),
+    bursts_are_given_back(is_abandoned: true),
+    long_stream_of_texts_is_freed(),
+    limit_holds_when_skips_are_ignored(),
+    corrected_texts_are_freed(),
+  ]
+
   if passed.has(false) { 1 } else { 0 }
 }

@@ -1,6 +1,5 @@
 // Checks that calls cost about as much in a large buffer as in a small one. It compares CPU times
-// within one run, so it doesn't depend on how fast or how busy the machine is. The two fixed
-// limits are dozens of times what their cases need.
+// within one run, so it doesn't depend on how fast or how busy the machine is.
 import send_buffer { Content, SendBuffer }
 import unix
 
@@ -11,17 +10,29 @@ const packet_size = 1200
 // through all of its items or ranges would be hundreds of times slower.
 const max_slowdown = 30
 
+// Two cases have nothing to compare with. This is dozens of times what they need.
+const fixed_limit = 3s
+
 fn cpu_time() -> Duration { 1us * (unix.Process.read_clock(:thread) / 1000) }
+
+type Stopwatch { start: Duration, limit: Duration }
+
+fn Stopwatch.new(limit: Duration) -> Stopwatch { Stopwatch { start: cpu_time(), limit } }
+
+fn Stopwatch.elapsed(self) -> Duration { cpu_time() - @start }
+
+// A case stops early once this is true. Reading the clock is slow, so it only asks now and then.
+fn Stopwatch.is_past_limit(self) -> Bool { @elapsed() > @limit }
 
 // Returns how long all the rounds took. It stops early once they've taken longer than the limit.
 fn time<E>(limit: Duration, run_round: fn() fails E) -> Duration fails E {
-  start = cpu_time()
+  watch = Stopwatch.new(limit)
   for round in 0..rounds {
     run_round()
-    if round % 100 == 0 and cpu_time() - start > limit { break }
+    if round % 100 == 0 and watch.is_past_limit() { break }
   }
 
-  cpu_time() - start
+  watch.elapsed()
 }
 
 // Each round sends a packet twice, and confirms the oldest one.
@@ -161,30 +172,24 @@ fn corrected_stream(ranges: Size, limit: Duration) -> Duration {
   })
 }
 
-// Corrects every other one of ten million items, one at a time.
-fn corrects_many_items() -> Bool {
-  count = 10_000_000
-  limit = 3s
-  start = cpu_time()
+// Corrects every other item, one at a time, and then reads them all back.
+fn many_corrections(count: Size, watch: Stopwatch) -> Duration {
   var buffer = SendBuffer<u8>.new(), pieces = 0
   buffer.append(List.filled(count, u8('a')))
   for offset in 0..count by 2 {
     buffer.correct(offset, "b")
-    if offset % 10_000 == 0 and cpu_time() - start > limit { break }
+    if offset % 10_000 == 0 and watch.is_past_limit() { return watch.elapsed() }
   }
 
-  elapsed = cpu_time() - start
-  Console.print("{count / 2} corrections: {elapsed}, where the limit is {limit}")
+  elapsed = watch.elapsed()
   expected: Content<u8> = :items("ba".repeat(500).into_bytes())
   while buffer.next(1000) is some(piece) and piece.content == expected { pieces += 1 }
-  elapsed <= limit and pieces == 10_000 and buffer.sent == count
+  if pieces != count / 1000 or buffer.sent != count { panic("the corrections should all be sent") }
+  elapsed
 }
 
-// Sends 200,000 pieces, and expires them one at a time.
-fn expires_much_in_flight() -> Bool {
-  count = 200_000
-  limit = 3s
-  start = cpu_time()
+// Sends this many pieces, and expires them one at a time.
+fn many_expiries(count: Size, watch: Stopwatch) -> Duration {
   var buffer = SendBuffer<u8>.new()
   buffer.append(List.filled(count, u8('x')))
   for n in 0..count {
@@ -199,11 +204,14 @@ fn expires_much_in_flight() -> Bool {
     if buffer.items_in_flight() != count - n - 1 { panic("the stale report should change nothing") }
     expected = if n + 1 < count { n + 1 } else { none }
     if buffer.oldest()?.number != expected { panic("the wrong one is oldest after #{n}") }
-    if n % 100 == 0 and cpu_time() - start > limit { break }
+    if n % 100 == 0 and watch.is_past_limit() { break }
   }
 
-  elapsed = cpu_time() - start
-  Console.print("expiring {count} pieces: {elapsed}, where the limit is {limit}")
+  watch.elapsed()
+}
+
+fn report(name: Str, elapsed: Duration, limit: Duration) -> Bool {
+  Console.print("{name}: {elapsed}, where the limit is {limit}")
   elapsed <= limit
 }
 
@@ -211,23 +219,26 @@ fn scales<E>(name: Str, large_size: Size, run: fn(Size, Duration) -> Duration fa
     fails E {
   small = run(10, forever)
   limit = small * max_slowdown
-  large = run(large_size, limit)
-  Console.print("{name}: {small} with 10 and {large} with {large_size}, where the limit is {limit}")
-  large <= limit
+  report("{large_size} {name}, against {small} with 10", run(large_size, limit), limit)
+}
+
+fn finishes_in_time<E>(name: Str, size: Size, run: fn(Size, Stopwatch) -> Duration fails E) -> Bool
+    fails E {
+  report("{size} {name}", run(size, Stopwatch.new(fixed_limit)), fixed_limit)
 }
 
 fn main() -> u8 {
-  steady = scales("packets in flight", 20_000, (size, limit) => steady_stream(size, limit))
-  fragmented =
-    scales("ranges in each state", 200_000, (size, limit) => fragmented_stream(size, limit))
-  skipped = scales("skips in each state", 200_000, (size, limit) => skipped_stream(size, limit))
-  timed = scales("transmissions", 200_000, (size, limit) => timed_stream(size, limit))
-  overtaken =
-    scales("later transmissions", 200_000, (size, limit) => overtaken_transmissions(size, limit))
-  separate = scales("skips in flight", 200_000, (size, limit) => separate_skips(size, limit))
-  corrected = scales("corrected ranges", 200_000, (size, limit) => corrected_stream(size, limit))
-  many = corrects_many_items()
-  expired = expires_much_in_flight()
-  passed = [steady, fragmented, skipped, timed, overtaken, separate, corrected, many, expired]
+  passed = [
+    scales("packets in flight", 20_000, steady_stream),
+    scales("ranges in each state", 200_000, fragmented_stream),
+    scales("skips in each state", 200_000, skipped_stream),
+    scales("transmissions", 200_000, timed_stream),
+    scales("later transmissions", 200_000, overtaken_transmissions),
+    scales("skips in flight", 200_000, separate_skips),
+    scales("corrected ranges", 200_000, corrected_stream),
+    finishes_in_time("items, half of them corrected", 10_000_000, many_corrections),
+    finishes_in_time("pieces that expire", 200_000, many_expiries),
+  ]
+
   if passed.has(false) { 1 } else { 0 }
 }
