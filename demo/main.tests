@@ -1,4 +1,5 @@
 import system { FakeLog, FakeStdout }
+import ./link { link_delay }
 
 const usual_output = """
   time 0
@@ -80,7 +81,7 @@ test "a closed window is no failure while something is in flight, or once all is
 // Whether this is the whole message, in which only the stale sentence may have been skipped.
 fn is_whole(received: Str) -> Bool {
   received.size == message.size and every at in 0..message.size {
-    received[at] == message[at] or (9 <= at < 23 and received[at] == '-')
+    received[at] == message[at] or (stale.start <= at < stale.end and received[at] == '-')
   }
 }
 
