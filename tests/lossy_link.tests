@@ -126,3 +126,30 @@ test "one drop costs one resend" {
   expect buffer.is_all_confirmed() and drops > 300
   expect buffer.transmissions == packets + drops
 }
+
+// Sends 1,000 messages, one after another, with a timeout of three times the last round trip. The
+// link drops nothing, but after five messages its round trip rises from 10 to 100.
+fn needless_resends(doubles_timeout: Bool) -> Int {
+  messages = 1000
+  var buffer = SendBuffer<u8>.new(), timeout = 30
+  for offset in 0..messages {
+    buffer.append("x")
+    _ = buffer.next(1)
+    answered_at = buffer.now + if offset < 5 { 10 } else { 100 }
+    while buffer.oldest() is some(oldest) and oldest.time + timeout < answered_at {
+      buffer.set_time(oldest.time + timeout)
+      if buffer.expire(timeout) > 0 and doubles_timeout { timeout *= 2 }
+      _ = buffer.next(1)
+    }
+
+    buffer.set_time(answered_at)
+    if buffer.confirm(offset, offset + 1) is some(round_trip) { timeout = 3 * round_trip }
+  }
+
+  buffer.transmissions - messages
+}
+
+test "a timeout only adapts to a slower link if it's doubled at each expiry" {
+  expect needless_resends(doubles_timeout: false) == 2985
+  expect needless_resends(doubles_timeout: true) == 2
+}
