@@ -4,15 +4,10 @@ set -eu
 
 . test/new_user_program.sh
 
-# The example is the code under the heading "Corrections".
-example() {
-  sed -n '/^## Corrections$/,/^```$/p' "$package/README.md" | sed '1,/^```stet$/d; $d'
-}
-
 # Runs the example with this many bytes after "hello", and checks what it sends and its exit code.
 check() {
   padding=$(printf "%$1s" "" | tr ' ' x)
-  example | sed "s/\"hello\"/\"hello$padding\"/" >src/main.stet
+  readme_block Corrections stet | sed "s/\"hello\"/\"hello$padding\"/" >src/main.stet
   stet build --dev -o tmp/example
   code=0
   sent=$(tmp/example) || code=$?
@@ -26,7 +21,7 @@ check 95 "" 1
 
 # Now it's a function that's given its buffer and its message, in a sender that carries on after an
 # error.
-example | sed \
+readme_block Corrections stet | sed \
   -e 's/^fn main() {$/fn add_message(edit buffer: SendBuffer<u8>, message: Str) {/' \
   -e '/^  var buffer = /d' \
   -e 's/"hello"/message/' >src/main.stet

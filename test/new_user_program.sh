@@ -8,3 +8,8 @@ trap 'rm -rf "$scratch"' EXIT
 stet new "$scratch/user" tool empty
 cd "$scratch/user"
 stet add "$package" net/send_buffer
+
+# Prints the README's first block of code in a language ($2) under a heading ($1).
+readme_block() {
+  sed -n "/^## $1\$/,\$p" "$package/README.md" | sed "1,/^\`\`\`$2\$/d" | sed '/^```$/,$d'
+}
